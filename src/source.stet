@@ -101,9 +101,9 @@ pub fn Words.names(edit self, what: Str) -> List<Text> {
   names
 }
 
-pub fn Words.number(edit self) -> F64 {
+pub fn Words.number(edit self, what: Str) -> F64 {
   var ahead = @scanner
-  number = ahead.eat_word(number_bytes).to_float() else fail @expected("a number")
+  number = ahead.eat_word(number_bytes).to_float() else fail @expected(what)
   @scanner = ahead
   number
 }

@@ -32,7 +32,11 @@ test "a line is read as names and numbers" {
   var words = block.words()
   expect not words.eat_keyword("need") and words.eat_keyword("needs")
   expect words.names("a name") == ["left_2", "arm"]
-  expect words.eat_symbol("=") and words.number() == -0.5
-  expect words.number() fails Mistake { line: 4, message: "expected a number, but found `5x`" }
+  expect words.eat_symbol("=") and words.number("a number") == -0.5
+  expect words.number("a number") fails Mistake {
+    line: 4,
+    message: "expected a number, but found `5x`",
+  }
+
   expect words.name("a name") fails Mistake { message: "expected a name, but found `5x`", .. }
 }
