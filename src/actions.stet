@@ -1,0 +1,130 @@
+// Actions: the mechanisms that each needs, what it commands, and when it ends by itself.
+import ./conditions { Condition, Sensor }
+import ./source { Block, Words }
+
+pub type Ticks = Int where it >= 1
+
+// What an action commands one of its mechanisms on each tick that it runs, and in its stop step.
+// A mechanism is its position among the routine's mechanisms.
+pub data Motor { mechanism: Size, run: F64 = 0.0, stop: F64 = 0.0 }
+
+pub data Action {
+  name: Text,
+  motors: List<Motor> = [],
+  fail_if: Condition? = none,
+  until: Condition? = none,
+  takes: Ticks? = none,
+  timeout: Ticks? = none,
+}
+
+pub table Ending | is_success: Bool {
+  gave_up        | false
+  reached_goal   | true
+  took_its_ticks | true
+  timed_out      | false
+}
+
+// Returns how the action ends on a tick with these readings, or none if it has more to do.
+pub fn Action.ending(self, ticks_run: Int, readings: [F64]) -> Ending? {
+  if @fail_if is some(danger) and danger.holds(readings) { return :gave_up }
+  if @until is some(goal) and goal.holds(readings) { return :reached_goal }
+  if @takes is some(ticks) and ticks_run >= ticks { return :took_its_ticks }
+  if @timeout is some(ticks) and ticks_run >= ticks { return :timed_out }
+  none
+}
+
+type Clause = needs | run | stop | until | takes | fail_if | timeout
+
+// Reads the lines under `action NAME`, which may come in any order.
+pub fn parse(name: Str, lines: [Block], mechanisms: [Text], sensors: [Sensor]) -> Action {
+  var clauses = Map<Clause, Words>()
+  for line in lines {
+    line.expect_no_children()
+    var words = line.words()
+    clause = eat_clause(edit words)
+    if clauses.get(clause) is some(earlier) {
+      fail line.mistake("`{name}` already has such a line, at line {earlier.line}")
+    }
+
+    clauses[clause] = words
+  }
+
+  var action = Action { name }
+  if clauses.get(:needs) is some(words) { action.motors = parse_needs(words, mechanisms) }
+  for clause, words in clauses {
+    match clause {
+      :needs => {}
+      :run =>
+        parse_commands(words, mechanisms, edit action, (edit motor, value) => motor.run = value)
+      :stop =>
+        parse_commands(words, mechanisms, edit action, (edit motor, value) => motor.stop = value)
+      :until => action.until = conditions.parse(words, sensors)
+      :fail_if => action.fail_if = conditions.parse(words, sensors)
+      :takes => action.takes = parse_ticks(words)
+      :timeout => action.timeout = parse_ticks(words)
+    }
+  }
+
+  action
+}
+
+fn eat_clause(edit words: Words) -> Clause {
+  if words.eat_keyword("fail") {
+    if not words.eat_keyword("if") { fail words.expected("`if`") }
+    return :fail_if
+  }
+
+  for clause in Clause.all {
+    if clause != :fail_if and words.eat_keyword(clause.name) { return clause }
+  }
+
+  fail words.expected("`needs`, `run`, `stop`, `until`, `takes`, `fail if` or `timeout`")
+}
+
+fn parse_needs(take words: Words, mechanisms: [Text]) -> List<Motor> {
+  var motors = List<Motor>()
+  for name in words.names("a mechanism") {
+    mechanism = words.look_up(name, "mechanism", mechanisms)
+    if motors.any(motor => motor.mechanism == mechanism) { fail named_twice(words, name) }
+    motors.push(Motor { mechanism })
+  }
+
+  words.expect_end()
+  motors
+}
+
+// Reads a list such as `left = 0.5, right = -0.5`.
+fn parse_commands(
+  take words: Words,
+  mechanisms: [Text],
+  edit action: Action,
+  set: fn(edit Motor, F64),
+) {
+  var named = Set<Size>()
+  loop {
+    name = words.name("a mechanism")
+    mechanism = words.look_up(name, "mechanism", mechanisms)
+    at = action.motors.find_where(motor => motor.mechanism == mechanism) else fail words.mistake(
+      "`{action.name}` commands `{name}`, so its `needs` line has to name it"
+    )
+
+    if named.has(mechanism) { fail named_twice(words, name) }
+    named.add(mechanism)
+    if not words.eat_symbol("=") { fail words.expected("`=`") }
+    set(edit action.motors[at], words.number("a number"))
+    if not words.eat_symbol(",") { break }
+  }
+
+  words.expect_end()
+}
+
+fn named_twice(words: Words, name: Str) -> source.Mistake {
+  words.mistake("`{name}` is named twice")
+}
+
+// Reads `5 ticks`, `1 tick` or just `5`.
+fn parse_ticks(words: Words) -> Ticks {
+  count = (words.rest().strip_suffix("ticks") else words.rest().trim_suffix("tick")).trim_end()
+  if count.to_int() is some(number) and Ticks.of(number) is some(ticks) { return ticks }
+  fail words.expected("a whole number of ticks, from 1 up")
+}
