@@ -1,0 +1,198 @@
+// A whole routine: its declarations, its actions and its tree.
+import printf
+import ./actions { Action }
+import ./conditions { Condition, Sensor }
+import ./source { Block, Mistake, Words }
+
+// A position in `Routine.nodes`. Nodes are in the order of their lines, which is their priority.
+pub type NodeId = Size
+
+pub const root: NodeId = 0
+
+pub type Kind =
+  | sequence
+  | remembering_sequence
+  | fallback
+  | parallel_all
+  | parallel_any
+  | repeat
+  | condition(Condition)
+  | action(Size)  // its position in `Routine.actions`
+
+pub data Node {
+  kind: Kind,
+  line: Int,
+  text: Text,  // as it's written
+  name: Text,  // what the chart calls it
+  parent: NodeId?,
+  children: List<NodeId> = [],
+}
+
+pub type Routine {
+  pub readonly mechanisms: List<Text> = [],
+  pub readonly sensors: List<Sensor> = [],
+  pub readonly actions: List<Action> = [],
+  pub readonly nodes: List<Node> = [],
+}
+
+pub fn Routine.action_at(self, id: NodeId) -> read Action {
+  :action(action) = @nodes[id].kind else panic("only a `do` line runs an action")
+  @actions[action]
+}
+
+// A name may be used above the line that declares it.
+pub fn parse(text: Str) -> Routine {
+  blocks = source.outline(text)
+  var routine = Routine {}, action_blocks = List<Block>(), tree: Block? = none
+  for block in blocks {
+    var words = block.words()
+    if words.eat_keyword("action") {
+      action_blocks.push(block)
+    } else if words.eat_keyword("tree") {
+      words.expect_end()
+      if tree is some(first) {
+        fail block.mistake("there's already a tree, at line {first.line}")
+      }
+
+      tree = block
+    } else {
+      routine.declare(words)
+      block.expect_no_children()
+    }
+  }
+
+  for block in action_blocks { routine.add_action(block) }
+  top = tree else fail Mistake { line: 1, message: "the routine has no `tree`" }
+  _ = routine.add_node(only_child(top), none)
+  routine.tell_namesakes_apart()
+  routine
+}
+
+fn Routine.declare(edit self, take words: Words) {
+  if words.eat_keyword("mechanism") {
+    for name in words.names("a name") {
+      if @mechanisms.has(name) { fail declared_twice(words, name) }
+      @mechanisms.push(name)
+    }
+  } else {
+    is_switch = words.eat_keyword("switch")
+    if not is_switch and not words.eat_keyword("sensor") {
+      fail words.expected("`mechanism`, `sensor`, `switch`, `action` or `tree`")
+    }
+
+    for name in words.names("a name") {
+      if @sensors.any(sensor => sensor.name == name) { fail declared_twice(words, name) }
+      if conditions.is_keyword(name) or name == "tick" {
+        fail words.mistake("a sensor can't be named `{name}`")
+      }
+
+      @sensors.push(Sensor { name, is_switch })
+    }
+  }
+
+  words.expect_end()
+}
+
+fn declared_twice(words: Words, name: Str) -> Mistake {
+  words.mistake("`{name}` is declared twice")
+}
+
+fn Routine.add_action(edit self, block: Block) {
+  var words = block.words()
+  _ = words.eat_keyword("action")
+  name = words.name("the action's name")
+  words.expect_end()
+  if @actions.any(action => action.name == name) { fail declared_twice(words, name) }
+  @actions.push(actions.parse(name, block.children, @mechanisms, @sensors))
+}
+
+fn only_child(block: Block) -> read Block {
+  if block.children.get(1) is some(second) {
+    fail second.mistake(
+      "`{block.text}` takes one branch: put these under a `sequence`, `fallback` or `parallel`"
+    )
+  }
+
+  expect_children(block)
+  block.children[0]
+}
+
+fn expect_children(block: Block) {
+  if block.children.is_empty() {
+    fail block.mistake("`{block.text}` needs a line indented under it")
+  }
+}
+
+fn Routine.add_node(edit self, block: Block, parent: NodeId?) -> NodeId {
+  (kind, name) = @parse_node(block.words())
+  match kind {
+    :condition(_) | :action(_) => block.expect_no_children()
+    :repeat => _ = only_child(block)
+    :sequence | :remembering_sequence | :fallback | :parallel_all | :parallel_any =>
+      expect_children(block)
+  }
+
+  id = @nodes.size
+  @nodes.push(Node {
+    kind,
+    line: block.line,
+    text: printable(block.text),
+    name: printable(name),
+    parent,
+  })
+
+  for child in block.children {
+    child_id = @add_node(child, id)
+    @nodes[id].children.push(child_id)
+  }
+
+  id
+}
+
+fn printable(text: Str) -> Text { printf.replace_control_chars(text.replace("\t", " ")) }
+
+// Returns a line's kind and its name. A branch with no label is named by its line.
+fn Routine.parse_node(self, take words: Words) -> (Kind, Text) {
+  if words.eat_keyword("if") {
+    return (:condition(conditions.parse(words, @sensors)), words.rest())
+  }
+
+  if words.eat_keyword("do") {
+    name = words.name("an action")
+    words.expect_end()
+    return (:action(words.look_up(name, "action", @actions.map(action => action.name))), name)
+  }
+
+  (kind, keyword) = eat_branch(edit words)
+  if not words.eat_symbol(":") and not words.rest().is_empty() {
+    fail words.expected("the end of the line, or `:` and a label")
+  }
+
+  (kind, if words.rest().is_empty() { "{keyword}@{words.line}" } else { words.rest() })
+}
+
+fn eat_branch(edit words: Words) -> (Kind, Text) {
+  if words.eat_keyword("sequence") {
+    (if words.eat_keyword("remember") { :remembering_sequence } else { :sequence }, "sequence")
+  } else if words.eat_keyword("parallel") {
+    (if words.eat_keyword("any") { :parallel_any } else { :parallel_all }, "parallel")
+  } else if words.eat_keyword("fallback") {
+    (:fallback, "fallback")
+  } else if words.eat_keyword("repeat") {
+    (:repeat, "repeat")
+  } else {
+    fail words.expected("`sequence`, `fallback`, `parallel`, `repeat`, `if` or `do`")
+  }
+}
+
+// Adds its line to the name of each branch or action that shares its name with another.
+fn Routine.tell_namesakes_apart(edit self) {
+  var counts = Map<Text, Int>()
+  for node in @nodes {
+    if node.kind is not :condition(_) { counts.increment(node.name) }
+  }
+
+  for edit node in @nodes {
+    if node.kind is not :condition(_) and counts.get(node.name) != 1 { node.name += "@{node.line}" }
+  }
+}

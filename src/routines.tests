@@ -1,0 +1,69 @@
+fn mistake_in(text: Str) -> Text {
+  _ = parse(text) catch e { return "{e.line}: {e.message}" }
+  "no mistake"
+}
+
+test "every kind of line, with the declarations last" {
+  routine = parse("""
+    tree
+      repeat
+        fallback: what matters most
+          sequence remember:
+            if bumper
+            do go
+          parallel any
+            parallel
+              do rest
+            sequence
+              do go
+    action go
+      needs arm
+    action rest
+    mechanism drive, arm
+    sensor distance
+    switch bumper
+    """)
+  expect routine.nodes.map(node => node.name).join("; ")
+    == "repeat@2; what matters most; sequence@4; bumper; go@6; parallel@7; parallel@8; rest; "
+      + "sequence@10; go@11"
+  kinds: List<Kind> = [
+    :repeat,
+    :fallback,
+    :remembering_sequence,
+    :parallel_any,
+    :parallel_all,
+    :sequence,
+  ]
+  expect [0, 1, 2, 5, 6, 8].map(id => routine.nodes[id].kind) == kinds
+  expect routine.nodes[1].children == [2, 5] and routine.nodes[5].parent == 1
+  expect routine.action_at(9).motors[0].mechanism == 1 and routine.action_at(7).name == "rest"
+  expect routine.sensors.map(sensor => sensor.is_switch) == [false, true]
+}
+
+test "a label can't garble the terminal" {
+  expect parse("action a\ntree\n repeat: a\tb\u{1b}[2J\n  do a").nodes[0].name == "a b\u{fffd}[2J"
+}
+
+test "mistakes in the declarations" {
+  expect mistake_in("") == "1: the routine has no `tree`"
+  expect mistake_in("tree\ntree") == "2: there's already a tree, at line 1"
+  expect mistake_in(each("mechanism a\nmechanism a", "sensor a\nswitch a", "action a\naction a"))
+    == "2: `a` is declared twice"
+  reserved = each("tick", "and", "or", "not")
+  expect mistake_in("sensor {reserved}") == "1: a sensor can't be named `{reserved}`"
+  expect mistake_in("sensor a b") == "1: expected the end of the line, but found `b`"
+  expect mistake_in("sensor a\n b") == "2: nothing can be indented under `sensor a`"
+  expect mistake_in("motor a").starts_with("1: expected `mechanism`, `sensor`")
+}
+
+test "mistakes in the tree" {
+  expect mistake_in("tree") == "1: `tree` needs a line indented under it"
+  expect mistake_in("tree\n fallback") == "2: `fallback` needs a line indented under it"
+  expect mistake_in("tree\n do a") == "2: there's no action named `a` (the routine declares none)"
+  expect mistake_in("tree\n if 1 < 2\n  do a") == "3: nothing can be indented under `if 1 < 2`"
+  expect mistake_in("tree\n do a\n do b").starts_with("3: `tree` takes one branch")
+  expect mistake_in("tree\n repeat\n  do a\n  do b").starts_with("4: `repeat` takes one branch")
+  expect mistake_in("tree\n selector").starts_with("2: expected `sequence`, `fallback`")
+  expect mistake_in("tree\n sequence remembr")
+    == "2: expected the end of the line, or `:` and a label, but found `remembr`"
+}
