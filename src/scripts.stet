@@ -1,0 +1,92 @@
+// A script of sensor readings: a CSV file with a `tick` column and a column for each sensor.
+import csv
+import ./conditions { Sensor }
+import ./source { Mistake }
+
+// The readings are in the order of the routine's sensors.
+data Row { tick: Int, readings: List<F64> }
+
+// The rows' ticks rise.
+pub type Script { rows: List<Row> } where rows.size > 0
+
+pub fn Script.first_tick(self) -> Int { @rows[0].tick }
+
+pub fn Script.last_tick(self) -> Int { @rows[@rows.size - 1].tick }
+
+// A tick with no row keeps the readings of the row before it.
+pub fn Script.readings_at(self, tick: Int) -> [F64] {
+  require tick >= @first_tick()
+
+  @rows[@rows.partition_point(row => row.tick <= tick) - 1].readings
+}
+
+pub fn parse(text: Str, sensors: [Sensor]) -> Script {
+  parse_rows(text, sensors) catch csv.ParseError(e) {
+    fail Mistake { line: e.line, message: "{e.kind.message()}" }
+  }
+}
+
+fn parse_rows(text: Str, sensors: [Sensor]) -> Script {
+  var reader = csv.named_reader(text, ',')
+  reader.rename_columns(name => name.trim())
+  tick_column = column_named("tick", reader)
+  columns = sensors.map(sensor => column_named(sensor.name, reader))
+
+  var rows = List<Row>()
+  while reader.next() {
+    // A spreadsheet saves an empty row as a line of commas.
+    if reader.row.all(cell => cell.is_blank()) { continue }
+    tick = parse_tick(reader.row[tick_column].trim(), rows.last()?.tick, reader.line)
+    var readings = List<F64>()
+    for at, sensor in sensors {
+      earlier = rows.last().map(row => row.readings[at])
+      readings.push(parse_reading(reader.row[columns[at]].trim(), sensor, earlier, reader.line))
+    }
+
+    rows.push(Row { tick, readings })
+  }
+
+  if rows.is_empty() {
+    fail Mistake { line: 1, message: "there are no readings under the header" }
+  }
+
+  Script { rows }
+}
+
+fn column_named(name: Str, reader: csv.Reader) -> Size {
+  reader.names.find_where(column => column == name)
+    else fail Mistake { line: reader.line, message: "the header has no column named `{name}`" }
+}
+
+fn parse_tick(cell: Str, earlier: Int?, line: Int) -> Int {
+  if cell.to_int() is some(tick) and tick >= 0 {
+    if earlier is some(last) and tick <= last {
+      fail Mistake { line, message: "ticks have to rise, but {tick} comes after {last}" }
+    }
+
+    return tick
+  }
+
+  fail Mistake { line, message: "a tick is a whole number from 0 up, but found `{cell}`" }
+}
+
+// An empty cell keeps the earlier reading.
+fn parse_reading(cell: Str, sensor: Sensor, earlier: F64?, line: Int) -> F64 {
+  if cell.is_empty() {
+    return earlier else fail Mistake { line, message: "`{sensor.name}` needs a first reading" }
+  }
+
+  reading = if sensor.is_switch { parse_switch(cell) } else { cell.to_float() }
+  reading else {
+    wanted = if sensor.is_switch { "true, false, 1 or 0" } else { "a number" }
+    fail Mistake { line, message: "`{sensor.name}` reads {wanted}, but found `{cell}`" }
+  }
+}
+
+fn parse_switch(cell: Str) -> F64? {
+  match cell.lower_ascii() {
+    "true" | "1" => 1.0
+    "false" | "0" => 0.0
+    else => none
+  }
+}
