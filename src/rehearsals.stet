@@ -1,0 +1,73 @@
+// Runs a routine tick by tick: the walk says which actions are wanted, and the arbiter which run.
+import ./actions { Ending }
+import ./arbiter { Arbiter, Job, Step }
+import ./routines { NodeId, Routine }
+import ./walks { Memory, Status, Walk }
+
+// All that happened on one tick.
+pub data Tick {
+  number: Int,
+  readings: List<F64>,
+
+  // What the tick began with.
+  memory: Memory,
+
+  // The lines that the walk reached, highest priority first.
+  statuses: Map<NodeId, Status>,
+
+  // The actions that ended by themselves, including any that had no need to start.
+  endings: Map<NodeId, Ending>,
+  steps: List<Step>,
+
+  // The actions that the tree asked for, and that didn't get their mechanisms.
+  waiting: List<Job>,
+}
+
+// The routine is over once this is anything but running.
+pub fn Tick.outcome(self) -> Status {
+  @statuses.get(routines.root) else panic("every walk starts at the root")
+}
+
+pub type Rehearsal {
+  routine: read Routine,
+  memory: Memory = Memory {},
+  arbiter: Arbiter = Arbiter.new(),
+}
+
+pub fn Rehearsal.new(routine: Routine) -> Rehearsal { Rehearsal { routine } }
+
+pub fn Rehearsal.tick(edit self, number: Int, readings: [F64]) -> Tick {
+  walk = Walk { routine: @routine, memory: @memory, readings }
+
+  // A running action may end by itself on the tick that the tree leaves it. It isn't interrupted.
+  var endings = Map<NodeId, Ending>()
+  for job in @arbiter.running {
+    if walk.ending(job.node) is some(ending) { endings[job.node] = ending }
+  }
+
+  top = walk.visit(routines.root)
+  var statuses = Map<NodeId, Status>(), wanted = List<Job>()
+  top.for_each(visit => {
+    statuses[visit.node] = visit.status
+    if @routine.nodes[visit.node].kind is not :action(_) { return }
+    if visit.status == :running {
+      wanted.push(job_at(@routine, visit.node))
+    } else if walk.ending(visit.node) is some(ending) {
+      endings[visit.node] = ending
+    }
+  })
+
+  steps = @arbiter.tick(wanted)
+  var next = Memory {}
+  next.record(@routine, top)
+  for job in @arbiter.running {
+    next.ticks_run[job.node] = (@memory.ticks_run.get(job.node) else 0) + 1
+  }
+
+  waiting = wanted.filter(job => not next.ticks_run.has(job.node))
+  Tick { number, readings, memory: replace(edit @memory, next), statuses, endings, steps, waiting }
+}
+
+fn job_at(routine: Routine, node: NodeId) -> Job {
+  Job { node, needs: routine.action_at(node).motors.map(motor => motor.mechanism) }
+}

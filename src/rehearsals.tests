@@ -1,0 +1,94 @@
+import ./fixtures
+
+// Returns each tick's steps, with + for a start and - for a stop, and then the tree's outcome.
+fn history(script: Str, tree: Str) -> Text {
+  routine = fixtures.routine_of(tree)
+  ticks = fixtures.ticks_of(routine, script)
+  rows = ticks.map(
+    tick => tick.steps
+      .map(step => {
+        sign = match step.phase {
+          :start => "+"
+          :stop => "-"
+          :proceed => ""
+        }
+
+        "{sign}{routine.action_at(step.job.node).name}"
+      })
+      .join(" ")
+  )
+  "{rows.join(", ")} = {ticks[ticks.size - 1].outcome().name}"
+}
+
+test "a sequence does each action once, and each runs its stop step" {
+  expect history("- - - - - - - - - -", "sequence\n do dodge\n do lift\n do climb")
+    == "+dodge, dodge, -dodge +lift, lift, -lift, +climb, climb, -climb = failed"
+}
+
+test "a sequence rechecks its earlier conditions, however they're nested" {
+  tree = each(
+    "sequence\n if x\n do lift\n do cruise",
+    "sequence\n sequence\n  if x\n  do lift\n do cruise",
+    "sequence\n parallel\n  do lift\n  if x\n do cruise",
+  )
+  expect history("x x x x -", tree) == "+lift, lift, -lift +cruise, cruise, -cruise = failed"
+}
+
+test "a higher priority interrupts, and a plain sequence then starts over" {
+  expect history(
+    "- - - x x - -",
+    """
+      fallback
+        sequence
+          if x
+          do cruise
+        sequence
+          do lift
+          do dodge
+      """,
+  ) == "+lift, lift, -lift +dodge, -dodge, +cruise, -cruise +lift, lift = running"
+}
+
+test "a fallback doesn't retry an action that failed while the next one runs" {
+  expect history("- z - - -", "fallback\n do reach\n do dodge")
+    == "+reach, -reach +dodge, dodge, -dodge = succeeded"
+}
+
+test "a finished action runs again once the tree has left it and come back" {
+  expect history("- - - x - -", "sequence\n fallback\n  if x\n  do lift\n do cruise")
+    == "+lift, lift, -lift +cruise, cruise, -cruise +lift, lift = running"
+}
+
+test "an action whose ending already holds never starts" {
+  expect history("y -", "sequence\n do reach\n do cruise") == "+cruise, cruise = running"
+  expect history("yz", "do reach") == " = failed"
+}
+
+test "a parallel waits for all its branches, or with any for the first" {
+  expect history("- - - - -", "parallel\n do lift\n do pause")
+    == "+lift +pause, lift pause, -lift pause, -pause = succeeded"
+  expect history("- - - -", "parallel any\n do cruise\n do lift")
+    == "+cruise +lift, cruise lift, -cruise -lift = succeeded"
+  expect history("- - - -", "parallel any\n if x\n do climb") == "+climb, climb, -climb = failed"
+}
+
+test "a branch that a later one cuts short in the same tick never starts" {
+  expect history("- -", "fallback\n parallel\n  do cruise\n  if x\n do dodge")
+    == "+dodge, dodge = running"
+}
+
+test "parallel branches take a mechanism in the order that they're written" {
+  expect history("- - - - - - -", "parallel\n sequence\n  do lift\n  do dodge\n do cruise")
+    == "+lift +cruise, lift cruise, -lift -cruise, +dodge, dodge, -dodge, +cruise = running"
+}
+
+test "waiting doesn't count toward a timeout" {
+  expect history("- - - - - -", "parallel\n do dodge\n do climb")
+    == "+dodge, dodge, -dodge, +climb, climb, -climb = failed"
+}
+
+test "repeat starts its branch over on the next tick, whether it succeeded or failed" {
+  expect history("- - - -", "repeat\n do lift") == "+lift, lift, -lift, +lift = running"
+  expect history("- x - x", "repeat\n sequence\n  if x\n  do lift")
+    == ", +lift, -lift, +lift = running"
+}

@@ -1,0 +1,98 @@
+// One tick's walk down the tree, which finds the status of each line that it reaches. A walk starts
+// and stops nothing, so a branch that's cut short in the same tick never touches a motor.
+import ./actions { Ending }
+import ./routines { NodeId, Routine }
+
+pub type Status = running | succeeded | failed
+
+// A line that the walk reached, and those of its children that it reached, in order.
+pub data Visit { node: NodeId, status: Status, children: List<Visit> = [] }
+
+// What one tick leaves for the next.
+pub data Memory {
+  // The statuses of the last tick, apart from those of a branch that `repeat` starts over.
+  statuses: Map<NodeId, Status> = Map(),
+
+  // How many ticks each running action has run.
+  ticks_run: Map<NodeId, Int> = Map(),
+}
+
+pub data Walk { routine: read Routine, memory: read Memory, readings: [F64] }
+
+pub fn Walk.visit(self, id: NodeId) -> Visit {
+  node = @routine.nodes[id]
+  match node.kind {
+    :condition(condition) => Visit { node: id, status: status_of(condition.holds(@readings)) }
+    :action(_) => Visit { node: id, status: @action_status(id) }
+    :sequence | :remembering_sequence => @visit_in_order(id, node.children, go_on: :succeeded)
+    :fallback => @visit_in_order(id, node.children, go_on: :failed)
+    :parallel_all => @visit_together(id, deciding: :failed, otherwise: :succeeded)
+    :parallel_any => @visit_together(id, deciding: :succeeded, otherwise: :failed)
+    :repeat => Visit { node: id, status: :running, children: [@visit(node.children[0])] }
+  }
+}
+
+fn status_of(is_success: Bool) -> Status {
+  if is_success { :succeeded } else { :failed }
+}
+
+// A finished action keeps its result for as long as each walk reaches it. That's what lets a
+// sequence recheck its earlier conditions without doing its earlier actions again.
+fn Walk.action_status(self, id: NodeId) -> Status {
+  if @kept_result(id) is some(status) { return status }
+  ending = @ending(id) else return :running
+  status_of(ending.is_success)
+}
+
+fn Walk.kept_result(self, id: NodeId) -> Status? {
+  status = try @memory.statuses.get(id)
+  if status == :running { none } else { status }
+}
+
+// Returns how an action ends on this very tick, if it does.
+pub fn Walk.ending(self, id: NodeId) -> Ending? {
+  if @kept_result(id) is not none { return none }
+  @routine.action_at(id).ending(@memory.ticks_run.get(id) else 0, @readings)
+}
+
+// Visits each step until one has a status other than `go_on`.
+fn Walk.visit_in_order(self, id: NodeId, steps: [NodeId], go_on: Status) -> Visit {
+  var children = List<Visit>()
+  for step in steps {
+    child = @visit(step)
+    status = child.status
+    children.push(child)
+    if status != go_on { return Visit { node: id, status, children } }
+  }
+
+  Visit { node: id, status: go_on, children }
+}
+
+// Visits every branch. If one has the deciding status, those that are still running are left out,
+// as if the walk hadn't reached them.
+fn Walk.visit_together(self, id: NodeId, deciding: Status, otherwise: Status) -> Visit {
+  var children = List<Visit>()
+  for branch in @routine.nodes[id].children { children.push(@visit(branch)) }
+  if children.any(child => child.status == deciding) {
+    children.retain(child => child.status != :running)
+    return Visit { node: id, status: deciding, children }
+  }
+
+  status = if children.any(child => child.status == :running) { Status.running } else { otherwise }
+  Visit { node: id, status, children }
+}
+
+// Calls `see` on this visit and all that are under it, highest priority first.
+pub fn Visit.for_each(self, see: fn(Visit)) {
+  see(self)
+  for child in @children { child.for_each(see) }
+}
+
+// Adds what the next tick needs to know of a visit.
+pub fn Memory.record(edit self, routine: Routine, visit: Visit) {
+  @statuses[visit.node] = visit.status
+  for child in visit.children {
+    starts_over = routine.nodes[visit.node].kind is :repeat and child.status != :running
+    if not starts_over { @record(routine, child) }
+  }
+}
