@@ -58,8 +58,7 @@ pub fn Rehearsal.tick(edit self, number: Int, readings: [F64]) -> Tick {
   })
 
   steps = @arbiter.tick(wanted)
-  var next = Memory {}
-  next.record(@routine, top)
+  var next = walk.memory_after(top)
   for job in @arbiter.running {
     next.ticks_run[job.node] = (@memory.ticks_run.get(job.node) else 0) + 1
   }

@@ -92,3 +92,62 @@ test "repeat starts its branch over on the next tick, whether it succeeded or fa
   expect history("- x - x", "repeat\n sequence\n  if x\n  do lift")
     == ", +lift, -lift, +lift = running"
 }
+
+test "a remembering sequence doesn't recheck its earlier conditions" {
+  expect history("x - - - -", "sequence remember\n if x\n do lift\n do dodge")
+    == "+lift, lift, -lift +dodge, dodge, -dodge = succeeded"
+}
+
+const mission_with_dodging: Str = """
+  repeat
+    fallback
+      sequence remember
+        if x
+        do dodge
+      sequence remember
+        do lift
+        do cruise
+  """
+
+test "a remembering sequence resumes after an interruption, even across a repeat" {
+  expect history("- - - x - - - - -", mission_with_dodging)
+    == "+lift, lift, -lift +cruise, -cruise, +dodge, dodge, -dodge, +cruise, cruise = running"
+}
+
+test "the step that was interrupted starts over" {
+  expect history("- x - - - - -", mission_with_dodging)
+    == "+lift, -lift +dodge, dodge, -dodge, +lift, lift, -lift +cruise = running"
+}
+
+test "a step that succeeds on the tick of the interruption isn't done again" {
+  expect history("- - x - - -", mission_with_dodging)
+    == "+lift, lift, -lift +dodge, dodge, -dodge, +cruise = running"
+}
+
+test "a remembering sequence resumes after a parallel cut it short" {
+  expect history(
+    "x x x - x",
+    "repeat\n parallel\n  sequence remember\n   do lift\n   do cruise\n  if x",
+  ) == "+lift, lift, -lift +cruise, -cruise, +cruise = running"
+}
+
+test "a remembering sequence that's complete is passed by, until it's started over" {
+  expect history(
+    "x - - - - - x",
+    "repeat\n sequence\n  sequence remember\n   if x\n   do lift\n  do dodge",
+  ) == "+lift, lift, -lift +dodge, dodge, -dodge, , +lift = running"
+}
+
+test "a remembering sequence that failed lets a fallback go on, until it's called for anew" {
+  expect history(
+    "x x xz x x - x",
+    """
+      fallback
+        sequence remember
+          if x
+          do lift
+          do reach
+        do cruise
+      """,
+  ) == "+lift, lift, -lift +cruise, cruise, cruise, cruise, -cruise +lift = running"
+}

@@ -40,6 +40,10 @@ pub fn Routine.action_at(self, id: NodeId) -> read Action {
   @actions[action]
 }
 
+pub fn Routine.has_action(self, id: NodeId) -> Bool {
+  @nodes[id].kind is :action(_) or @nodes[id].children.any(child => @has_action(child))
+}
+
 // A name may be used above the line that declares it.
 pub fn parse(text: Str) -> Routine {
   blocks = source.outline(text)

@@ -8,6 +8,9 @@ pub type Status = running | succeeded | failed
 // A line that the walk reached, and those of its children that it reached, in order.
 pub data Visit { node: NodeId, status: Status, children: List<Visit> = [] }
 
+// Where a remembering sequence stands, by the positions of its steps.
+pub type Place = at(Size) | failed_at(Size) | complete
+
 // What one tick leaves for the next.
 pub data Memory {
   // The statuses of the last tick, apart from those of a branch that `repeat` starts over.
@@ -15,6 +18,9 @@ pub data Memory {
 
   // How many ticks each running action has run.
   ticks_run: Map<NodeId, Int> = Map(),
+
+  // A remembering sequence that isn't here starts at its first step.
+  places: Map<NodeId, Place> = Map(),
 }
 
 pub data Walk { routine: read Routine, memory: read Memory, readings: [F64] }
@@ -24,7 +30,8 @@ pub fn Walk.visit(self, id: NodeId) -> Visit {
   match node.kind {
     :condition(condition) => Visit { node: id, status: status_of(condition.holds(@readings)) }
     :action(_) => Visit { node: id, status: @action_status(id) }
-    :sequence | :remembering_sequence => @visit_in_order(id, node.children, go_on: :succeeded)
+    :sequence => @visit_in_order(id, node.children, go_on: :succeeded)
+    :remembering_sequence => @visit_in_order(id, @remaining_steps(id), go_on: :succeeded)
     :fallback => @visit_in_order(id, node.children, go_on: :failed)
     :parallel_all => @visit_together(id, deciding: :failed, otherwise: :succeeded)
     :parallel_any => @visit_together(id, deciding: :succeeded, otherwise: :failed)
@@ -53,6 +60,20 @@ fn Walk.kept_result(self, id: NodeId) -> Status? {
 pub fn Walk.ending(self, id: NodeId) -> Ending? {
   if @kept_result(id) is not none { return none }
   @routine.action_at(id).ending(@memory.ticks_run.get(id) else 0, @readings)
+}
+
+// Returns the steps that a remembering sequence hasn't put behind it.
+fn Walk.remaining_steps(self, id: NodeId) -> List<NodeId> {
+  steps = @routine.nodes[id].children
+  match @memory.places.get(id) else :at(0) {
+    :at(place) => copy steps[place..]
+    :complete => []
+
+    // If it did its actions again, it would keep interrupting whatever a fallback tries instead.
+    // It rechecks its conditions, so that it can notice when it's no longer called for.
+    :failed_at(place) =>
+      steps[..place].filter(step => not @routine.has_action(step)) + steps[place..]
+  }
 }
 
 // Visits each step until one has a status other than `go_on`.
@@ -88,11 +109,44 @@ pub fn Visit.for_each(self, see: fn(Visit)) {
   for child in @children { child.for_each(see) }
 }
 
-// Adds what the next tick needs to know of a visit.
-pub fn Memory.record(edit self, routine: Routine, visit: Visit) {
-  @statuses[visit.node] = visit.status
-  for child in visit.children {
-    starts_over = routine.nodes[visit.node].kind is :repeat and child.status != :running
-    if not starts_over { @record(routine, child) }
+// Returns the statuses and places that this walk leaves for the next tick.
+pub fn Walk.memory_after(self, top: Visit) -> Memory {
+  var next = Memory {}
+  for id, place in @memory.places {
+    if place is :at(step) { next.places[id] = :at(@place_if_interrupted(id, step)) }
   }
+
+  @record(top, edit next, starts_over: false)
+  next
+}
+
+// An action that succeeds on the very tick that its sequence is interrupted isn't done again.
+fn Walk.place_if_interrupted(self, id: NodeId, place: Size) -> Size {
+  step = @routine.nodes[id].children.get(place) else return place
+  has_succeeded =
+    @memory.ticks_run.has(step) and @ending(step) is some(ending) and ending.is_success
+  if has_succeeded { place + 1 } else { place }
+}
+
+fn Walk.record(self, visit: Visit, edit next: Memory, starts_over: Bool) {
+  node = @routine.nodes[visit.node]
+  if starts_over {
+    _ = next.places.swap_remove(visit.node)
+  } else {
+    next.statuses[visit.node] = visit.status
+    if node.kind is :remembering_sequence {
+      next.places[visit.node] = place_after(visit, node.children)
+    }
+  }
+
+  for child in visit.children {
+    @record(child, edit next, starts_over or (node.kind is :repeat and child.status != :running))
+  }
+}
+
+fn place_after(visit: Visit, steps: [NodeId]) -> Place {
+  if visit.status == :succeeded { return :complete }
+  last = visit.children.last() else panic("a sequence runs or fails by one of its steps")
+  place = steps.find(last.node) else panic("a sequence visits only its own steps")
+  if visit.status == :running { :at(place) } else { :failed_at(place) }
 }
