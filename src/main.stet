@@ -1,1 +1,55 @@
-fn main() {}
+// rehearse ROUTINE READINGS
+//
+// Reads both files in full, and only then prints the chart, a tick at a time.
+import cli
+import io
+import system
+import ./charts { Chart }
+import ./rehearsals
+import ./routines { Routine }
+import ./scripts { Script }
+import ./source { Mistake }
+
+// Runs a robot's behavior tree against recorded sensor readings, and charts each tick.
+data Options {
+  routine: cli.File,   // the mechanisms, sensors, actions and tree
+  readings: cli.File,  // a CSV file, with a tick column and a column for each sensor
+}
+
+Options is cli.Cli { routine as "ROUTINE", readings as "READINGS" }
+
+data Failure { exit_code: u8, message: Text }
+
+fn load<T: Owned>(file: cli.File, parse: fn(Str) -> T fails Mistake) -> T {
+  text = io.read_text(file.path()) catch e {
+    fail Failure { exit_code: 2, message: "{e.unquoted()}" }
+  }
+
+  parse(text) catch e {
+    fail Failure { exit_code: 1, message: "{file.text()}:{e.line}: {e.message}" }
+  }
+}
+
+fn print_chart(routine: Routine, script: Script, print: fn([u8]) fails io.Error) {
+  chart = Chart.new(routine, script.last_tick())
+  print(chart.header())
+  last = rehearsals.run(routine, script, tick => print(chart.row(tick)))
+  print("\n{charts.closing(routine, last, script.last_tick())}")
+}
+
+fn run(options: Options) {
+  routine = load(options.routine, text => routines.parse(text))
+  script = load(options.readings, text => scripts.parse(text, routine.sensors))
+  io.with_stdout(print => print_chart(routine, script, print)) catch e {
+    fail Failure { exit_code: 3, message: "the chart is incomplete: {e}" }
+  }
+}
+
+fn main() -> u8 {
+  options = cli.read<Options>("rehearse") catch e { return cli.report(e) }
+  run(options) catch e {
+    return io.report(e.exit_code, "rehearse: {system.unquoted_line(e.message)}")
+  }
+
+  0
+}

@@ -2,6 +2,7 @@
 import ./actions { Ending }
 import ./arbiter { Arbiter, Job, Step }
 import ./routines { NodeId, Routine }
+import ./scripts { Script }
 import ./walks { Memory, Status, Walk }
 
 // All that happened on one tick.
@@ -27,6 +28,8 @@ pub data Tick {
 pub fn Tick.outcome(self) -> Status {
   @statuses.get(routines.root) else panic("every walk starts at the root")
 }
+
+pub fn Tick.is_waiting(self, node: NodeId) -> Bool { @waiting.any(job => job.node == node) }
 
 pub type Rehearsal {
   routine: read Routine,
@@ -69,4 +72,15 @@ pub fn Rehearsal.tick(edit self, number: Int, readings: [F64]) -> Tick {
 
 fn job_at(routine: Routine, node: NodeId) -> Job {
   Job { node, needs: routine.action_at(node).motors.map(motor => motor.mechanism) }
+}
+
+// Calls `see` on each tick until the readings or the routine end, and returns the last tick.
+pub fn run<E>(routine: Routine, script: Script, see: fn(Tick) fails E) -> Tick {
+  var rehearsal = Rehearsal.new(routine), number = script.first_tick()
+  loop {
+    tick = rehearsal.tick(number, script.readings_at(number))
+    see(tick)
+    if tick.outcome() != :running or number == script.last_tick() { return tick }
+    number += 1
+  }
 }

@@ -1,0 +1,78 @@
+// The chart: a row for each tick, with each mechanism's command and the branches that are running.
+import ./actions { Motor }
+import ./arbiter { Phase }
+import ./rehearsals { Tick }
+import ./routines { NodeId, Routine }
+
+// The widths are worked out from the routine, so that each row can be printed as its tick is run.
+pub type Chart { routine: read Routine, tick_width: Int, mechanism_widths: List<Int> }
+
+pub fn Chart.new(routine: Routine, last_tick: Int) -> Chart {
+  var widths: List<Int> = routine.mechanisms.map(name => Int(name.size))
+  for id, node in routine.nodes {
+    if node.kind is not :action(_) { continue }
+    for motor in routine.action_at(id).motors {
+      for phase in Phase.all {
+        widths[motor.mechanism] =
+          max(widths[motor.mechanism], command(node.name, motor, phase).size)
+      }
+    }
+  }
+
+  Chart { routine, tick_width: max("tick".size, "{last_tick}".size), mechanism_widths: widths }
+}
+
+fn command(action: Str, motor: Motor, phase: Phase) -> Text {
+  match phase {
+    :start | :proceed => "{motor.run} {action}"
+    :stop => "{motor.stop} {action} (stop)"
+  }
+}
+
+pub fn Chart.header(self) -> Text { @line("tick", @routine.mechanisms, "running") }
+
+pub fn Chart.row(self, tick: Tick) -> Text {
+  var commands = List<Text>.filled(@routine.mechanisms.size, "-")
+  for step in tick.steps {
+    for motor in @routine.action_at(step.job.node).motors {
+      commands[motor.mechanism] = command(@routine.nodes[step.job.node].name, motor, step.phase)
+    }
+  }
+
+  running = if tick.outcome() == :running { @branches(tick, routines.root) } else { "-" }
+  @line("{tick.number}", commands, running)
+}
+
+fn Chart.line(self, first: Str, cells: [Text], last: Str) -> Text {
+  var line = first.pad_start(@tick_width)
+  for at, cell in cells { line.add("  {cell.pad_end(@mechanism_widths[at])}") }
+  "{line}  {last}\n"
+}
+
+// Writes a running branch as `outer > inner > [one | another]`.
+fn Chart.branches(self, tick: Tick, id: NodeId) -> Text {
+  node = @routine.nodes[id]
+  if tick.is_waiting(id) { return "{node.name} (waiting)" }
+  inner = node.children
+    .filter(child => tick.statuses.get(child) == :running)
+    .map(child => @branches(tick, child))
+  match inner.size {
+    0 => node.name
+    1 => "{node.name} > {inner[0]}"
+    else => "{node.name} > [{inner.join(" | ")}]"
+  }
+}
+
+// Says how the rehearsal ended, given its last tick.
+pub fn closing(routine: Routine, tick: Tick, last_tick: Int) -> Text {
+  if tick.outcome() == :running {
+    names =
+      tick.steps.filter(step => step.phase != :stop).map(step => routine.nodes[step.job.node].name)
+    active = if names.is_empty() { "" } else { ": {names.join(", ")}" }
+    return "The readings end at tick {tick.number}, with the routine still running{active}.\n"
+  }
+
+  verdict = "The routine {tick.outcome().name} at tick {tick.number}.\n"
+  if tick.number == last_tick { return verdict }
+  "{verdict}The readings go on to tick {last_tick}. To start the tree over, put it under `repeat`.\n"
+}

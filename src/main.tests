@@ -1,0 +1,69 @@
+// These tests run the real main on a simulated machine.
+import server/scenarios { CommandResult, run_command }
+import ./fixtures
+
+// Runs a test's commands beside the files a.tree and a.csv.
+fn with_files(tree: Str, rows: Str, scene: fn()) {
+  routine = fixtures.routine_text(tree)
+  readings = "tick,x,y,z\n{rows}"
+  scenarios.run(main, autostart: false, files: [("a.tree", routine), ("a.csv", readings)], scene)
+}
+
+const dodging: Str = """
+  fallback: top
+    sequence
+      if x
+      do dodge
+    parallel: work
+      do cruise
+      do lift
+  """
+
+test "the chart has each tick's commands and running branches" with scenarios {
+  with_files(dodging, "0,0,0,0\n1,1,,\n9,,,", () => {
+    expect run_command("a.tree a.csv") == CommandResult {
+      stdout: """
+        tick  drive             arm            running
+           0  1 cruise          0.5 lift       top > work > [cruise | lift]
+           1  0 cruise (stop)   0 lift (stop)  top > sequence@3 > dodge (waiting)
+           2  -1 dodge          -              top > sequence@3 > dodge
+           3  -1 dodge          -              top > sequence@3 > dodge
+           4  0.1 dodge (stop)  -              -
+
+        The routine succeeded at tick 4.
+        The readings go on to tick 9. To start the tree over, put it under `repeat`.
+
+        """,
+    }
+  })
+}
+
+test "the readings may end first, even at the largest tick" with scenarios {
+  with_files("do cruise", "9223372036854775806,0,0,0\n9223372036854775807,,,", () => {
+    expect run_command("a.tree a.csv").stdout.ends_with(
+      "The readings end at tick 9223372036854775807, with the routine still running: cruise.\n"
+    )
+  })
+}
+
+test "a mistake in either file is reported with its line, and nothing is rehearsed" with scenarios {
+  with_files("do cruise", "1,0,0,0\n2,maybe,0,0", () => {
+    expect run_command("a.tree a.csv") == CommandResult {
+      exit_code: 1,
+      stderr: "rehearse: a.csv:3: `x` reads true, false, 1 or 0, but found `maybe`\n",
+    }
+
+    swapped = run_command("a.csv a.tree")
+    expect swapped.exit_code == 1 and swapped.stdout == ""
+    expect swapped.stderr.starts_with("rehearse: a.csv:1: expected `mechanism`")
+  })
+}
+
+test "a missing file or argument exits with 2" with scenarios {
+  with_files("do cruise", "1,0,0,0", () => {
+    expect run_command("a.tree b.csv")
+      == CommandResult { exit_code: 2, stderr: "rehearse: b.csv: no such file or folder\n" }
+    expect run_command("a.tree").exit_code == 2
+    expect run_command("--help").stdout.contains("ROUTINE READINGS")
+  })
+}
