@@ -9,6 +9,9 @@ pub type Phase = stop | proceed | start
 // A job's control of its mechanisms for one tick.
 pub data Step { job: Job, phase: Phase }
 
+// A job that was asked for and doesn't run. Its blocker outranks it, or else is stopping.
+pub data Wait { job: Job, blocker: Job, is_outranked: Bool }
+
 pub type Arbiter { pub readonly running: List<Job> = [] }
   claim are_apart(@running)
 
@@ -108,6 +111,22 @@ pub fn Arbiter.tick(edit self, wanted: [Job]) -> List<Step> {
 }
 
 fn steps_of(jobs: [Job], phase: Phase) -> List<Step> { jobs.map(job => Step { job, phase }) }
+
+// Says what's in the way of each wanted job that a tick's steps don't run.
+pub fn waits(wanted: [Job], steps: [Step]) -> List<Wait> {
+  granted = grant(wanted)
+  var found = List<Wait>()
+  for job in wanted {
+    if granted.first_where(other => other.excludes(job)) is some(rival) and rival != job {
+      found.push(Wait { job, blocker: rival, is_outranked: true })
+    } else if steps.first_where(step => step.phase == :stop and step.job.excludes(job))
+        is some(stop) {
+      found.push(Wait { job, blocker: stop.job, is_outranked: false })
+    }
+  }
+
+  found
+}
 
 // A job gets all of its mechanisms or none, so two jobs can't wait for each other.
 fn grant(wanted: [Job]) -> List<Job> {

@@ -43,6 +43,11 @@ pub fn Chart.row(self, tick: Tick) -> Text {
   @line("{tick.number}", commands, running)
 }
 
+// Indents a tick's reasons to go under its row.
+pub fn Chart.notes(self, reasons: [Text]) -> Text {
+  reasons.map(reason => "{" ".repeat(@tick_width)}    * {reason}\n").join("")
+}
+
 fn Chart.line(self, first: Str, cells: [Text], last: Str) -> Text {
   var line = first.pad_start(@tick_width)
   for at, cell in cells { line.add("  {cell.pad_end(@mechanism_widths[at])}") }
@@ -52,7 +57,7 @@ fn Chart.line(self, first: Str, cells: [Text], last: Str) -> Text {
 // Writes a running branch as `outer > inner > [one | another]`.
 fn Chart.branches(self, tick: Tick, id: NodeId) -> Text {
   node = @routine.nodes[id]
-  if tick.is_waiting(id) { return "{node.name} (waiting)" }
+  if tick.wait_of(id) is not none { return "{node.name} (waiting)" }
   inner = node.children
     .filter(child => tick.statuses.get(child) == :running)
     .map(child => @branches(tick, child))

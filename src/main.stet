@@ -5,6 +5,7 @@ import cli
 import io
 import system
 import ./charts { Chart }
+import ./reasons { Narrator }
 import ./rehearsals
 import ./routines { Routine }
 import ./scripts { Script }
@@ -33,7 +34,12 @@ fn load<T: Owned>(file: cli.File, parse: fn(Str) -> T fails Mistake) -> T {
 fn print_chart(routine: Routine, script: Script, print: fn([u8]) fails io.Error) {
   chart = Chart.new(routine, script.last_tick())
   print(chart.header())
-  last = rehearsals.run(routine, script, tick => print(chart.row(tick)))
+  var narrator = Narrator.new(routine)
+  last = rehearsals.run(routine, script, tick => {
+    print(chart.row(tick))
+    print(chart.notes(narrator.explain(tick)))
+  })
+
   print("\n{charts.closing(routine, last, script.last_tick())}")
 }
 

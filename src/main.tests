@@ -19,16 +19,24 @@ const dodging: Str = """
       do lift
   """
 
-test "the chart has each tick's commands and running branches" with scenarios {
+test "the chart has each tick's commands, running branches and reasons" with scenarios {
   with_files(dodging, "0,0,0,0\n1,1,,\n9,,,", () => {
     expect run_command("a.tree a.csv") == CommandResult {
       stdout: """
         tick  drive             arm            running
            0  1 cruise          0.5 lift       top > work > [cruise | lift]
+                * cruise starts: the routine begins; `x` is false
+                * lift starts: the routine begins; `x` is false
            1  0 cruise (stop)   0 lift (stop)  top > sequence@3 > dodge (waiting)
+                * cruise is interrupted: `x` is true, so sequence@3 takes priority
+                * lift is interrupted: `x` is true, so sequence@3 takes priority
+                * dodge is chosen: `x` is true
+                * dodge waits: cruise is using drive for its stop step
            2  -1 dodge          -              top > sequence@3 > dodge
+                * dodge starts: it now has drive
            3  -1 dodge          -              top > sequence@3 > dodge
            4  0.1 dodge (stop)  -              -
+                * dodge is done: it ran its 2 ticks
 
         The routine succeeded at tick 4.
         The readings go on to tick 9. To start the tree over, put it under `repeat`.

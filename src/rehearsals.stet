@@ -1,6 +1,6 @@
 // Runs a routine tick by tick: the walk says which actions are wanted, and the arbiter which run.
 import ./actions { Ending }
-import ./arbiter { Arbiter, Job, Step }
+import ./arbiter { Arbiter, Job, Step, Wait }
 import ./routines { NodeId, Routine }
 import ./scripts { Script }
 import ./walks { Memory, Status, Walk }
@@ -21,7 +21,7 @@ pub data Tick {
   steps: List<Step>,
 
   // The actions that the tree asked for, and that didn't get their mechanisms.
-  waiting: List<Job>,
+  waits: List<Wait>,
 }
 
 // The routine is over once this is anything but running.
@@ -29,7 +29,9 @@ pub fn Tick.outcome(self) -> Status {
   @statuses.get(routines.root) else panic("every walk starts at the root")
 }
 
-pub fn Tick.is_waiting(self, node: NodeId) -> Bool { @waiting.any(job => job.node == node) }
+pub fn Tick.wait_of(self, node: NodeId) -> read Wait? {
+  @waits.first_where(wait => wait.job.node == node)
+}
 
 pub type Rehearsal {
   routine: read Routine,
@@ -66,8 +68,8 @@ pub fn Rehearsal.tick(edit self, number: Int, readings: [F64]) -> Tick {
     next.ticks_run[job.node] = (@memory.ticks_run.get(job.node) else 0) + 1
   }
 
-  waiting = wanted.filter(job => not next.ticks_run.has(job.node))
-  Tick { number, readings, memory: replace(edit @memory, next), statuses, endings, steps, waiting }
+  waits = arbiter.waits(wanted, steps)
+  Tick { number, readings, memory: replace(edit @memory, next), statuses, endings, steps, waits }
 }
 
 fn job_at(routine: Routine, node: NodeId) -> Job {

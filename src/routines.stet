@@ -1,5 +1,4 @@
 // A whole routine: its declarations, its actions and its tree.
-import printf
 import ./actions { Action }
 import ./conditions { Condition, Sensor }
 import ./source { Block, Mistake, Words }
@@ -137,13 +136,7 @@ fn Routine.add_node(edit self, block: Block, parent: NodeId?) -> NodeId {
   }
 
   id = @nodes.size
-  @nodes.push(Node {
-    kind,
-    line: block.line,
-    text: printable(block.text),
-    name: printable(name),
-    parent,
-  })
+  @nodes.push(Node { kind, line: block.line, text: block.text, name, parent })
 
   for child in block.children {
     child_id = @add_node(child, id)
@@ -152,8 +145,6 @@ fn Routine.add_node(edit self, block: Block, parent: NodeId?) -> NodeId {
 
   id
 }
-
-fn printable(text: Str) -> Text { printf.replace_control_chars(text.replace("\t", " ")) }
 
 // Returns a line's kind and its name. A branch with no label is named by its line.
 fn Routine.parse_node(self, take words: Words) -> (Kind, Text) {

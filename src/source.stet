@@ -1,4 +1,5 @@
 // The text of a routine: its lines, how they nest, and the words on them.
+import printf
 import scan
 
 // Something wrong in a file that a student wrote.
@@ -36,7 +37,7 @@ fn blocks_at(indent: Str, lines: [Line], edit next: Int, depth: Int) -> List<Blo
   while lines.get(next) is some(line) and line.indent == indent {
     if depth > max_nesting { fail too_deep(line.number) }
     next += 1
-    var block = Block { line: line.number, text: line.text }
+    var block = Block { line: line.number, text: printable(line.text) }
     if lines.get(next) is some(below)
         and below.indent != indent
         and below.indent.starts_with(indent) {
@@ -48,6 +49,9 @@ fn blocks_at(indent: Str, lines: [Line], edit next: Int, depth: Int) -> List<Blo
 
   blocks
 }
+
+// The chart repeats labels and conditions, so they mustn't be able to garble a terminal.
+fn printable(text: Str) -> Text { printf.replace_control_chars(text.replace("\t", " ")) }
 
 pub fn too_deep(line: Int) -> Mistake {
   Mistake { line, message: "this is nested more than {max_nesting} levels deep" }
