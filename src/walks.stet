@@ -25,7 +25,41 @@ pub data Memory {
 
 pub data Walk { routine: read Routine, memory: read Memory, readings: [F64] }
 
+// Whether the visits are of the first of these steps, in order and with none left out.
+spec fn begin_with(visits: [Visit], steps: [NodeId]) -> Bool {
+  visits.size <= steps.size
+    and (visits.size > 0 or steps.size == 0)
+    and every at in 0..visits.size { visits[at].node == steps[at] }
+}
+
+// Whether a visit to a condition gives its answer for this tick's readings.
+spec fn Walk.is_fresh(self, visit: Visit) -> Bool {
+  if @routine.nodes.get(visit.node) is some(node) and node.kind is :condition(condition) {
+    visit.status == if condition.holds(@readings) { :succeeded } else { :failed }
+  } else {
+    true
+  }
+}
+
 pub fn Walk.visit(self, id: NodeId) -> Visit {
+  claim result.node == id and @is_fresh(result)
+
+  // A plain sequence begins at its first step on every tick. It gets past a step only if that
+  // succeeds on this tick, so every condition before the step that it's on is true now.
+  claim if @routine.nodes[id].kind is :sequence {
+    begin_with(result.children, @routine.nodes[id].children)
+      and every at, child in result.children {
+        @is_fresh(child)
+          and child.status == if at < result.children.size - 1 { :succeeded } else { result.status }
+      }
+  }
+
+  // A remembering sequence that has a place begins there, and visits nothing before it.
+  claim if @routine.nodes[id].kind is :remembering_sequence
+      and @memory.places.get(id) is some(:at(place)) {
+    begin_with(result.children, @routine.nodes[id].children[place..])
+  }
+
   node = @routine.nodes[id]
   match node.kind {
     :condition(condition) => Visit { node: id, status: status_of(condition.holds(@readings)) }
@@ -78,6 +112,12 @@ fn Walk.remaining_steps(self, id: NodeId) -> List<NodeId> {
 
 // Visits each step until one has a status other than `go_on`.
 fn Walk.visit_in_order(self, id: NodeId, steps: [NodeId], go_on: Status) -> Visit {
+  claim result.node == id and begin_with(result.children, steps)
+  claim every at, child in result.children {
+    @is_fresh(child)
+      and child.status == if at < result.children.size - 1 { go_on } else { result.status }
+  }
+
   var children = List<Visit>()
   for step in steps {
     child = @visit(step)
@@ -92,6 +132,8 @@ fn Walk.visit_in_order(self, id: NodeId, steps: [NodeId], go_on: Status) -> Visi
 // Visits every branch. If one has the deciding status, those that are still running are left out,
 // as if the walk hadn't reached them.
 fn Walk.visit_together(self, id: NodeId, deciding: Status, otherwise: Status) -> Visit {
+  claim result.node == id
+
   var children = List<Visit>()
   for branch in @routine.nodes[id].children { children.push(@visit(branch)) }
   if children.any(child => child.status == deciding) {
