@@ -1,13 +1,21 @@
 // The chart: a row for each tick, with each mechanism's command and the branches that are running.
 import ./actions { Motor }
 import ./arbiter { Phase }
+import ./reasons { Narrator }
 import ./rehearsals { Tick }
 import ./routines { NodeId, Routine }
 
 // The widths are worked out from the routine, so that each row can be printed as its tick is run.
-pub type Chart { routine: read Routine, tick_width: Int, mechanism_widths: List<Int> }
+pub type Chart {
+  routine: read Routine,
+  narrator: Narrator,
+  tick_width: Int,
+  mechanism_widths: List<Int>,
+  only_changes: Bool,
+  last_columns: Text = "",
+}
 
-pub fn Chart.new(routine: Routine, last_tick: Int) -> Chart {
+pub fn Chart.new(routine: Routine, last_tick: Int, only_changes: Bool) -> Chart {
   var widths: List<Int> = routine.mechanisms.map(name => Int(name.size))
   for id, node in routine.nodes {
     if node.kind is not :action(_) { continue }
@@ -19,7 +27,13 @@ pub fn Chart.new(routine: Routine, last_tick: Int) -> Chart {
     }
   }
 
-  Chart { routine, tick_width: max("tick".size, "{last_tick}".size), mechanism_widths: widths }
+  Chart {
+    routine,
+    narrator: Narrator.new(routine),
+    only_changes,
+    tick_width: max("tick".size, "{last_tick}".size),
+    mechanism_widths: widths,
+  }
 }
 
 fn command(action: Str, motor: Motor, phase: Phase) -> Text {
@@ -29,9 +43,19 @@ fn command(action: Str, motor: Motor, phase: Phase) -> Text {
   }
 }
 
-pub fn Chart.header(self) -> Text { @line("tick", @routine.mechanisms, "running") }
+pub fn Chart.header(self) -> Text { @line("tick", @columns(@routine.mechanisms, "running")) }
 
-pub fn Chart.row(self, tick: Tick) -> Text {
+// Returns the next tick's row with its reasons under it, or nothing if the tick is left out.
+pub fn Chart.add(edit self, tick: Tick) -> Text {
+  running = if tick.outcome() == :running { @branches(tick, routines.root) } else { "-" }
+  columns = @columns(@commands(tick), running)
+  sentences = @narrator.explain(tick)
+  if @only_changes and sentences.is_empty() and columns == @last_columns { return "" }
+  @last_columns = columns
+  @line("{tick.number}", columns) + sentences.map(reason => @line("", "  * {reason}")).join("")
+}
+
+fn Chart.commands(self, tick: Tick) -> List<Text> {
   var commands = List<Text>.filled(@routine.mechanisms.size, "-")
   for step in tick.steps {
     for motor in @routine.action_at(step.job.node).motors {
@@ -39,20 +63,16 @@ pub fn Chart.row(self, tick: Tick) -> Text {
     }
   }
 
-  running = if tick.outcome() == :running { @branches(tick, routines.root) } else { "-" }
-  @line("{tick.number}", commands, running)
+  commands
 }
 
-// Indents a tick's reasons to go under its row.
-pub fn Chart.notes(self, reasons: [Text]) -> Text {
-  reasons.map(reason => "{" ".repeat(@tick_width)}    * {reason}\n").join("")
+fn Chart.columns(self, cells: [Text], last: Str) -> Text {
+  var columns = ""
+  for at, cell in cells { columns.add("{cell.pad_end(@mechanism_widths[at])}  ") }
+  columns + last
 }
 
-fn Chart.line(self, first: Str, cells: [Text], last: Str) -> Text {
-  var line = first.pad_start(@tick_width)
-  for at, cell in cells { line.add("  {cell.pad_end(@mechanism_widths[at])}") }
-  "{line}  {last}\n"
-}
+fn Chart.line(self, first: Str, rest: Str) -> Text { "{first.pad_start(@tick_width)}  {rest}\n" }
 
 // Writes a running branch as `outer > inner > [one | another]`.
 fn Chart.branches(self, tick: Tick, id: NodeId) -> Text {

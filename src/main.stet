@@ -5,7 +5,6 @@ import cli
 import io
 import system
 import ./charts { Chart }
-import ./reasons { Narrator }
 import ./rehearsals
 import ./routines { Routine }
 import ./scripts { Script }
@@ -15,6 +14,7 @@ import ./source { Mistake }
 data Options {
   routine: cli.File,   // the mechanisms, sensors, actions and tree
   readings: cli.File,  // a CSV file, with a tick column and a column for each sensor
+  changes: Bool,       // leave out each tick that's the same as the one before
 }
 
 Options is cli.Cli { routine as "ROUTINE", readings as "READINGS" }
@@ -31,22 +31,17 @@ fn load<T: Owned>(file: cli.File, parse: fn(Str) -> T fails Mistake) -> T {
   }
 }
 
-fn print_chart(routine: Routine, script: Script, print: fn([u8]) fails io.Error) {
-  chart = Chart.new(routine, script.last_tick())
+fn print_chart(routine: Routine, script: Script, options: Options, print: fn([u8]) fails io.Error) {
+  var chart = Chart.new(routine, script.last_tick(), only_changes: options.changes)
   print(chart.header())
-  var narrator = Narrator.new(routine)
-  last = rehearsals.run(routine, script, tick => {
-    print(chart.row(tick))
-    print(chart.notes(narrator.explain(tick)))
-  })
-
+  last = rehearsals.run(routine, script, tick => print(chart.add(tick)))
   print("\n{charts.closing(routine, last, script.last_tick())}")
 }
 
 fn run(options: Options) {
   routine = load(options.routine, text => routines.parse(text))
   script = load(options.readings, text => scripts.parse(text, routine.sensors))
-  io.with_stdout(print => print_chart(routine, script, print)) catch e {
+  io.with_stdout(print => print_chart(routine, script, options, print)) catch e {
     fail Failure { exit_code: 3, message: "the chart is incomplete: {e}" }
   }
 }

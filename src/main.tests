@@ -75,3 +75,20 @@ test "a missing file or argument exits with 2" with scenarios {
     expect run_command("--help").stdout.contains("ROUTINE READINGS")
   })
 }
+
+test "--changes leaves out the ticks on which nothing is new" with scenarios {
+  with_files("parallel: both\n do cruise\n do lift", "1,0,0,0\n50,,,", () => {
+    expect run_command("a.tree a.csv --changes").stdout == """
+      tick  drive            arm            running
+         1  1 cruise         0.5 lift       both > [cruise | lift]
+              * cruise starts: the routine begins
+              * lift starts: the routine begins
+         3  1 cruise         0 lift (stop)  both > cruise
+              * lift is done: it ran its 2 ticks
+         4  1 cruise         -              both > cruise
+
+      The readings end at tick 50, with the routine still running: cruise.
+
+      """
+  })
+}
