@@ -151,13 +151,12 @@ fn Scene.causes_above(self, id: NodeId) -> List<Text> {
     causes.push("{@name(branch)} starts over")
   }
 
-  // A parallel's other branches only matter if one of them could have ended it.
+  // Of a parallel's other branches, only its conditions matter, unless it had ended.
   is_parallel = @routine.nodes[branch].kind is :parallel_all | :parallel_any
   if is_parallel and @was_running(branch) { return causes }
   for sibling in @reached_children(branch) {
-    if sibling != id and (was_reached or @tick.statuses.get(sibling) != :running) {
-      causes.append(@causes(sibling))
-    }
+    is_bystander = is_parallel and not was_reached and @routine.has_action(sibling)
+    if sibling != id and not is_bystander { causes.append(@causes(sibling)) }
   }
 
   causes

@@ -66,3 +66,10 @@ test "a sequence that resumes, in a tree that starts over" {
   expect last_reasons("- - - x -", tree)
     == ["cruise starts: match starts over; `x` is false; mission resumes at step 2"]
 }
+
+test "an action beside it in a parallel isn't why another starts" {
+  expect last_reasons("xy", "parallel\n do cruise\n do reach\n if x") == [
+    "reach is done without starting: `y` is true",
+    "cruise starts: the routine begins; `x` is true",
+  ]
+}
