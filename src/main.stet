@@ -9,13 +9,15 @@ import ./rehearsals
 import ./routines { Routine }
 import ./scripts { Script }
 import ./source { Mistake }
+import ./timelines { Timeline }
 
 // Runs a robot's behavior tree against recorded sensor readings, and charts each tick.
 data Options {
   routine: cli.File,   // the mechanisms, sensors, actions and tree
   readings: cli.File,  // a CSV file, with a tick column and a column for each sensor
   changes: Bool,       // leave out each tick that's the same as the one before
-}
+  timeline: Bool,      // draw the tree beside its ticks, in place of the chart
+} where not (changes and timeline), "--changes doesn't apply to --timeline"
 
 Options is cli.Cli { routine as "ROUTINE", readings as "READINGS" }
 
@@ -38,10 +40,23 @@ fn print_chart(routine: Routine, script: Script, options: Options, print: fn([u8
   print("\n{charts.closing(routine, last, script.last_tick())}")
 }
 
+fn print_timeline(routine: Routine, script: Script, print: fn([u8]) fails io.Error) {
+  var timeline = Timeline.new(routine)
+  last = rehearsals.run(routine, script, tick => print(timeline.add(tick)))
+  print("{timeline.take_page()}{timelines.legend}")
+  print("\n{charts.closing(routine, last, script.last_tick())}")
+}
+
 fn run(options: Options) {
   routine = load(options.routine, text => routines.parse(text))
   script = load(options.readings, text => scripts.parse(text, routine.sensors))
-  io.with_stdout(print => print_chart(routine, script, options, print)) catch e {
+  io.with_stdout(print => {
+    if options.timeline {
+      print_timeline(routine, script, print)
+    } else {
+      print_chart(routine, script, options, print)
+    }
+  }) catch e {
     fail Failure { exit_code: 3, message: "the chart is incomplete: {e}" }
   }
 }

@@ -92,3 +92,31 @@ test "--changes leaves out the ticks on which nothing is new" with scenarios {
       """
   })
 }
+
+test "--timeline draws each line of the tree against the ticks" with scenarios {
+  with_files(dodging, "7,0,0,0\n11,1,,\n14,,,", () => {
+    expect run_command("a.tree a.csv --timeline").stdout == """
+      tick              7  10
+      fallback: top     #######+
+        sequence        xxxx###+
+          if x          xxxx++++
+          do dodge      ....~##+
+        parallel: work  ####....
+          do cruise     ####!...
+          do lift       ##++....
+
+      {timelines.legend}
+      The routine succeeded at tick 14.
+
+      """
+    expect run_command("a.tree a.csv --timeline --changes").exit_code == 2
+  })
+}
+
+test "a long timeline is cut into pages" with scenarios {
+  (last, rest) = each((50, ""), (51, "tick       51\ndo cruise  #\n\n"))
+  with_files("do cruise", "1,0,0,0\n{last},,,", () => {
+    first_page = "tick       1        10        20        30        40        50\ndo cruise  {"#".repeat(50)}\n\n"
+    expect run_command("a.tree a.csv --timeline").stdout.starts_with("{first_page}{rest}# running")
+  })
+}
