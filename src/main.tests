@@ -120,3 +120,33 @@ test "a long timeline is cut into pages" with scenarios {
     expect run_command("a.tree a.csv --timeline").stdout.starts_with("{first_page}{rest}# running")
   })
 }
+
+const example_routine: [u8] = embed "../examples/score.tree"
+const example_readings: [u8] = embed "../examples/score.csv"
+
+// Changes one byte, or cuts the text there.
+fn damage(whole: [u8], position: u16, new_byte: u8?) -> Text {
+  var bytes = copy whole
+  at = Int(position) % bytes.size
+  if new_byte is some(byte) { bytes[at] = byte } else { bytes.truncate(at) }
+  bytes.utf8_lossy()
+}
+
+test "a damaged file is rehearsed, or refused at one of its lines" (
+  is_routine: Bool,
+  position: u16,
+  new_byte: u8?,
+) {
+  damaged = damage(if is_routine { example_routine } else { example_readings }, position, new_byte)
+  {
+    routine = routines.parse(if is_routine { damaged } else { example_routine.utf8_lossy() })
+    script = scripts.parse(
+      if is_routine { example_readings.utf8_lossy() } else { damaged },
+      routine.sensors,
+    )
+    var chart = Chart.new(routine, script.last_tick(), only_changes: false)
+    _ = rehearsals.run(routine, script, tick => { expect chart.add(tick).ends_with("\n") })
+  } catch e {
+    expect 1 <= e.line <= max(damaged.lines().size, 1)
+  }
+}

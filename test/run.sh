@@ -1,0 +1,63 @@
+#!/bin/sh
+# Runs the built program, $PROGRAM, on large inputs. It starts in an empty folder.
+set -eu
+
+expect_count() {
+  found=$(grep -c -- "$2" out || true)
+  [ "$found" = "$1" ] || { echo "expected $1 lines with '$2', but found $found"; exit 1; }
+}
+
+# An hour at 50 ticks a second, with a bump on every tenth tick.
+cat > patrol.tree <<'TREE'
+mechanism drive
+switch bumper
+action patrol
+  needs drive
+  run drive = 0.5
+action back_off
+  needs drive
+  run drive = -0.5
+  takes 3 ticks
+tree
+  repeat
+    fallback
+      sequence remember
+        if bumper
+        do back_off
+      do patrol
+TREE
+awk 'BEGIN { print "tick,bumper"; for (t = 1; t <= 180000; t++) print t "," (t % 10 == 5) }' > hour.csv
+"$PROGRAM" patrol.tree hour.csv > out
+expect_count 18000 'patrol is interrupted'
+expect_count 18000 ' 0 patrol (stop)'
+expect_count 54000 ' -0.5 back_off'
+"$PROGRAM" patrol.tree hour.csv --timeline > out
+expect_count 3600 '^tick'
+
+# The deepest tree, ending in the deepest condition.
+awk 'BEGIN {
+  print "switch bumper\naction idle\ntree"
+  for (depth = 1; depth < 500; depth++) { indent = indent " "; print indent "sequence" }
+  for (depth = 0; depth < 500; depth++) nots = nots "not "
+  print indent " if " nots "bumper\n" indent " do idle"
+}' > deep.tree
+printf 'tick,bumper\n1,1\n2,0\n' > two.csv
+"$PROGRAM" deep.tree two.csv > out
+expect_count 1 'idle is interrupted'
+
+# 500 parallel actions that take turns with one mechanism.
+awk 'BEGIN {
+  print "mechanism arm\naction nudge\n needs arm\n takes 1\ntree\n parallel"
+  for (i = 0; i < 500; i++) print "  do nudge"
+}' > wide.tree
+printf 'tick\n1\n2000\n' > long.csv
+"$PROGRAM" wide.tree long.csv --changes > out
+expect_count 500 ' starts: '
+expect_count 1 'The routine succeeded at tick 1000'
+
+# A mistake prints no chart.
+code=0
+"$PROGRAM" patrol.tree long.csv > out 2> err || code=$?
+[ "$code" = 1 ]
+[ ! -s out ]
+grep -q 'long.csv:1: the header has no column named `bumper`' err
