@@ -21,3 +21,33 @@
 5. A lower priority never keeps a mechanism from a higher one, beyond the tick of its stop step.
 6. No action starts or stops without the chart saying why.
 7. A mistake in a routine or its readings is reported with its line, and nothing is rehearsed.
+
+## Other rules
+- An action's endings are checked at the start of a tick. So one that `takes 2` runs on two ticks,
+  and is done on the third, when its stop step runs.
+- If several endings hold at once, `fail if` wins, then `until`, then `takes`, then `timeout`.
+- An action whose `until` or `fail if` already holds ends without starting, and has no stop step.
+  Nor has one that was only waiting.
+- Ticks spent waiting don't count toward `takes` or `timeout`. An interrupted action counts from 0
+  when it starts again.
+- An action that's outranked for one mechanism holds none, so a lower one may use the others.
+- A choice that lasts only for the tick of another's stop step is called off, and never starts. To
+  react to a reading that lasts one tick, use `sequence remember`.
+- An action that ends on the tick that the tree leaves it is done or failed, and not interrupted. If
+  it's done and is itself a step of a remembering sequence, that resumes at the next step. Any other
+  step that was left starts over.
+- A remembering sequence that succeeded stays done for as long as each tick reaches it. One that
+  failed doesn't do its earlier actions again, but rechecks its earlier steps that have no actions,
+  and goes back to one that fails. Either forgets its place once it's left or started over.
+- A parallel rechecks the conditions in its finished branches. When it ends, it interrupts the
+  branches that are still running, and those start nothing on that tick.
+- The same action on two `do` lines counts as two actions. Actions or labels with the same name are
+  shown with their lines, as in `go@12`.
+- A mechanism that nothing controls on a tick gets no command, shown as `-`.
+- When the readings run out, the actions that are running are listed, and aren't stopped.
+- Names are ASCII letters, digits and `_`, and may be used above their declarations. A sensor can't
+  be named `tick`, `and`, `or` or `not`.
+- A switch's reading is true, false, 1 or 0, in any case. A tick is a whole number from 0 up. Every
+  sensor needs a reading in the first row.
+- Lines and conditions may nest 500 levels deep, so that the stack can't overflow.
+- Only the first mistake that's found is reported.
