@@ -94,7 +94,6 @@ pub fn Arbiter.tick(edit self, wanted: [Job]) -> List<Step> {
     every b in granted { a == b or not clash(a, b) }
   }
 
-  prove are_apart(stopping + proceeding)
   prove are_apart(stopping + proceeding + starting)
   prove every job in granted {
     if not @running.has(job) and not starting.has(job) {
