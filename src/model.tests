@@ -2,26 +2,75 @@
 // from README.md's words and shares nothing with the program, so keep the two apart.
 import random
 
-// The actions of fixtures.tests. Mechanisms are letters: d for the drive and a for the arm.
-table Deed | needs: Str {
-  cruise   | "d"
-  dodge    | "d"
-  lift     | "a"
-  reach    | "a"
-  climb    | "da"
-  pause    | ""
+// What an action commands one mechanism while it runs, and in its stop step.
+pub data Need { mechanism: Text, run: Int, stop: Int }
+
+// An action. Its `fail_if` and `until` are switches.
+pub data Deed {
+  name: Text,
+  needs: List<Need>,
+  fail_if: Text?,
+  until: Text?,
+  takes: Int?,
+  timeout: Int?,
 }
+
+pub data Robot { mechanisms: List<Text>, deeds: List<Deed> }
+
+pub const switches: List<Text> = ["x", "y", "z"]
+
+// Makes up to five mechanisms, and six actions that need any of them, in any order.
+pub fn build_robot(edit rng: random.Rng) -> Robot {
+  all: List<Text> = ["drive", "arm", "claw", "turret", "intake"]
+  var robot = Robot { mechanisms: copy all[..1 + rng.below(5)], deeds: [] }
+  for name in ["amble", "bow", "charge", "duck", "edge", "flip"] {
+    var needs = List<Need>()
+    for mechanism in robot.mechanisms {
+      if rng.below(2) == 0 { continue }
+      needs.push(Need { mechanism, run: rng.below(199) - 99, stop: rng.below(199) - 99 })
+    }
+
+    rng.shuffle(edit needs)
+    robot.deeds.push(Deed {
+      name,
+      needs,
+      fail_if: if rng.below(5) == 0 { switches[rng.below(3)] } else { none },
+      until: if rng.below(4) == 0 { switches[rng.below(3)] } else { none },
+      takes: if rng.below(2) == 0 { 1 + rng.below(3) } else { none },
+      timeout: if rng.below(4) == 0 { 1 + rng.below(3) } else { none },
+    })
+  }
+
+  robot
+}
+
+pub fn Robot.declarations(self) -> Text {
+  var text = "mechanism {@mechanisms.join(", ")}\nswitch {switches.join(", ")}\n"
+  for deed in @deeds {
+    text.add("action {deed.name}\n")
+    if not deed.needs.is_empty() {
+      text.add(" needs {deed.mechanisms().join(", ")}\n")
+      text.add(" run {deed.needs.map(need => "{need.mechanism} = {need.run}").join(", ")}\n")
+      text.add(" stop {deed.needs.map(need => "{need.mechanism} = {need.stop}").join(", ")}\n")
+    }
+
+    if deed.fail_if is some(switch) { text.add(" fail if {switch}\n") }
+    if deed.until is some(switch) { text.add(" until {switch}\n") }
+    if deed.takes is some(ticks) { text.add(" takes {ticks}\n") }
+    if deed.timeout is some(ticks) { text.add(" timeout {ticks}\n") }
+  }
+
+  text
+}
+
+pub fn Deed.mechanisms(self) -> List<Text> { @needs.map(need => need.mechanism) }
 
 type Answer = busy | yes | no
 
 fn Deed.answer(self, ran: Int, on: Str) -> Answer {
-  match self {
-    :cruise => :busy
-    :dodge | :lift => if ran == 2 { :yes } else { :busy }
-    :pause => if ran == 3 { :yes } else { :busy }
-    :climb => if ran == 2 { :no } else { :busy }
-    :reach => if on.contains("z") { :no } else if on.contains("y") { :yes } else { :busy }
-  }
+  if @fail_if is some(switch) and on.contains(switch) { return :no }
+  if @until is some(switch) and on.contains(switch) { return :yes }
+  if @takes == ran { :yes } else if @timeout == ran { :no } else { :busy }
 }
 
 table Branch | text: Str {
@@ -45,15 +94,15 @@ pub type Model {
 }
 
 // Makes a random tree, and adds its lines to `lines`.
-pub fn grow(edit rng: random.Rng, edit lines: List<Text>, depth: Size = 0) -> Model {
+pub fn grow(robot: Robot, edit rng: random.Rng, edit lines: List<Text>, depth: Size = 0) -> Model {
   role: Role = if depth == 0 and rng.below(2) == 0 {
     :branch(:again)
   } else if rng.below(5) >= depth and depth < 4 {
     :branch(Branch.all[rng.below(6)])
   } else if rng.below(3) == 0 {
-    :check(["x", "y", "z"][rng.below(3)], rng.below(2) == 0)
+    :check(switches[rng.below(3)], rng.below(2) == 0)
   } else {
-    :deed(Deed.all[rng.below(6)])
+    :deed(robot.deeds[rng.below(6)])
   }
 
   lines.push(
@@ -66,7 +115,7 @@ pub fn grow(edit rng: random.Rng, edit lines: List<Text>, depth: Size = 0) -> Mo
   var model = Model { role, line: lines.size + 1 }
   if role is :branch(branch) {
     for _ in 0..(if branch == :again { 1 } else { 2 + rng.below(2) }) {
-      model.children.push(grow(edit rng, edit lines, depth + 1))
+      model.children.push(grow(robot, edit rng, edit lines, depth + 1))
     }
   }
 
@@ -153,20 +202,20 @@ fn Model.for_each_deed(edit self, see: fn(edit Model, Deed)) {
 // Returns the tick's steps, such as "start 4" for the action on line 4, and the tree's status.
 pub fn Model.tick(edit self, on: Str) -> (List<Text>, Text) {
   answer = @ask(on)
-  var claimed = "", stopping = "", winners = List<Int>(), steps = List<Text>()
+  var claimed = List<Text>(), stopping = List<Text>(), winners = List<Int>(), steps = List<Text>()
   @for_each_deed((edit node, deed) => {
-    if node.last == :busy and not deed.needs.bytes.any(letter => claimed.has(letter)) {
-      claimed.add(deed.needs)
+    if node.last == :busy and not deed.needs.any(need => claimed.has(need.mechanism)) {
+      claimed.append(deed.mechanisms())
       winners.push(node.line)
     } else if node.ran > 0 {
       steps.push("stop {node.line}")
-      stopping.add(deed.needs)
+      stopping.append(deed.mechanisms())
       node.ran = 0
     }
   })
 
   @for_each_deed((edit node, deed) => {
-    if winners.has(node.line) and not deed.needs.bytes.any(letter => stopping.has(letter)) {
+    if winners.has(node.line) and not deed.needs.any(need => stopping.has(need.mechanism)) {
       steps.push(if node.ran == 0 { "start {node.line}" } else { "proceed {node.line}" })
       node.ran += 1
     }

@@ -1,4 +1,4 @@
-// Rehearses random trees against random readings.
+// Rehearses random robots and trees against random readings.
 import random
 import ./fixtures
 import ./model { Model }
@@ -11,9 +11,10 @@ data Trial { plain: Model, routine: Routine, switches: List<Text>, ticks: List<T
 // Each switch flips now and then, so that actions have time to finish.
 fn trial_of(seed: u64) -> Trial {
   var rng = random.new(seed), lines = List<Text>(), switches = List<Text>(), on = "-"
-  plain = model.grow(edit rng, edit lines)
+  robot = model.build_robot(edit rng)
+  plain = model.grow(robot, edit rng, edit lines)
   for _ in 0..40 {
-    for switch in ["x", "y", "z"] {
+    for switch in model.switches {
       if rng.below(5) == 0 {
         on = if on.contains(switch) { on.replace(switch, "") } else { on + switch }
       }
@@ -22,7 +23,7 @@ fn trial_of(seed: u64) -> Trial {
     switches.push(on)
   }
 
-  routine = fixtures.routine_of(lines.join("\n"))
+  routine = routines.parse("tree\n {lines.join("\n ")}\n{robot.declarations()}")
   ticks = fixtures.ticks_of(routine, switches.join(" "))
   Trial { plain, routine, switches, ticks }
 }
