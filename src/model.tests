@@ -87,14 +87,25 @@ type Role = check(Text, Bool) | deed(Deed) | branch(Branch)
 pub type Model {
   role: Role,
   line: Int,
+  name: Text,
   children: List<Model> = [],
-  last: Answer? = none,  // none if the last tick didn't reach it
+  last: Answer? = none,   // none if the last tick didn't reach it
+  shown: Answer? = none,  // the same, but kept when `repeat` starts it over
   ran: Int = 0,
   place: Int = 0,
 }
 
 // Makes a random tree, and adds its lines to `lines`.
-pub fn grow(robot: Robot, edit rng: random.Rng, edit lines: List<Text>, depth: Size = 0) -> Model {
+pub fn grow(robot: Robot, edit rng: random.Rng, edit lines: List<Text>) -> Model {
+  var top = grow_branch(robot, edit rng, edit lines, 0)
+  top.for_each_deed((edit node, deed) => {
+    if lines.count(line => line.trim() == "do {deed.name}") > 1 { node.name += "@{node.line}" }
+  })
+
+  top
+}
+
+fn grow_branch(robot: Robot, edit rng: random.Rng, edit lines: List<Text>, depth: Size) -> Model {
   role: Role = if depth == 0 and rng.below(2) == 0 {
     :branch(:again)
   } else if rng.below(5) >= depth and depth < 4 {
@@ -112,10 +123,17 @@ pub fn grow(robot: Robot, edit rng: random.Rng, edit lines: List<Text>, depth: S
       :branch(branch) => "{branch.text}"
     }
   )
-  var model = Model { role, line: lines.size + 1 }
+  line = lines.size + 1
+  name: Text = match role {
+    :check(switch, wanted) => if wanted { switch } else { "not {switch}" }
+    :deed(deed) => deed.name
+    :branch(branch) => "{branch.text.cut(' ').0}@{line}"
+  }
+
+  var model = Model { role, line, name }
   if role is :branch(branch) {
     for _ in 0..(if branch == :again { 1 } else { 2 + rng.below(2) }) {
-      model.children.push(grow(robot, edit rng, edit lines, depth + 1))
+      model.children.push(grow_branch(robot, edit rng, edit lines, depth + 1))
     }
   }
 
@@ -132,6 +150,7 @@ fn Model.leave(edit self, on: Str) {
   }
 
   @last = none
+  @shown = none
   for edit child in @children { child.leave(on) }
 }
 
@@ -158,6 +177,7 @@ fn Model.ask(edit self, on: Str) -> Answer {
   }
 
   @last = answer
+  @shown = answer
   answer
 }
 
@@ -199,34 +219,81 @@ fn Model.for_each_deed(edit self, see: fn(edit Model, Deed)) {
   for edit child in @children { child.for_each_deed(see) }
 }
 
-// Returns the tick's steps, such as "start 4" for the action on line 4, and the tree's status.
-pub fn Model.tick(edit self, on: Str) -> (List<Text>, Text) {
+// What one `do` line does on a tick.
+pub data Act {
+  line: Int,
+  name: Text,
+  deed: Deed,
+  is_wanted: Bool,
+  is_outranked: Bool = false,
+  step: Text? = none,  // "start", "proceed" or "stop"
+}
+
+pub fn Act.is_running(self) -> Bool { @step == "start" or @step == "proceed" }
+
+pub fn Act.is_waiting(self) -> Bool { @is_wanted and not @is_running() }
+
+// All that should be printed about a tick.
+pub data Frame { acts: List<Act>, status: Text, branches: Text }
+
+pub fn Model.tick(edit self, on: Str) -> Frame {
   answer = @ask(on)
-  var claimed = List<Text>(), stopping = List<Text>(), winners = List<Int>(), steps = List<Text>()
+  var claimed = List<Text>(), stopping = List<Text>(), acts = List<Act>()
   @for_each_deed((edit node, deed) => {
-    if node.last == :busy and not deed.needs.any(need => claimed.has(need.mechanism)) {
+    var act = Act { line: node.line, name: node.name, deed, is_wanted: node.last == :busy }
+    act.is_outranked = act.is_wanted and deed.needs.any(need => claimed.has(need.mechanism))
+    if act.is_wanted and not act.is_outranked {
       claimed.append(deed.mechanisms())
-      winners.push(node.line)
     } else if node.ran > 0 {
-      steps.push("stop {node.line}")
+      act.step = "stop"
       stopping.append(deed.mechanisms())
       node.ran = 0
     }
+
+    acts.push(act)
   })
 
+  var at = 0
   @for_each_deed((edit node, deed) => {
-    if winners.has(node.line) and not deed.needs.any(need => stopping.has(need.mechanism)) {
-      steps.push(if node.ran == 0 { "start {node.line}" } else { "proceed {node.line}" })
+    edit act = acts[at]
+    is_free = not deed.needs.any(need => stopping.has(need.mechanism))
+    if act.is_wanted and not act.is_outranked and is_free {
+      act.step = if node.ran == 0 { "start" } else { "proceed" }
       node.ran += 1
     }
+
+    at += 1
   })
 
-  (
-    steps,
-    match answer {
-      :busy => "running"
-      :yes => "succeeded"
-      :no => "failed"
-    },
-  )
+  status: Text = match answer {
+    :busy => "running"
+    :yes => "succeeded"
+    :no => "failed"
+  }
+
+  branches = if answer == :busy { @branches(acts) } else { "-" }
+  Frame { acts, status, branches }
+}
+
+fn Model.branches(self, acts: [Act]) -> Text {
+  if acts.any(act => act.line == @line and act.is_waiting()) { return "{@name} (waiting)" }
+  var inner = List<Text>()
+  for child in @children {
+    if child.shown == :busy { inner.push(child.branches(acts)) }
+  }
+
+  if inner.is_empty() { return @name }
+  if inner.size == 1 { "{@name} > {inner[0]}" } else { "{@name} > [{inner.join(" | ")}]" }
+}
+
+// Lists every command that's sent to a mechanism. The rules allow at most one.
+pub fn Frame.commands(self, mechanism: Str) -> List<Text> {
+  var commands = List<Text>()
+  for act in @acts {
+    need = act.deed.needs.first_where(need => need.mechanism == mechanism) else continue
+    if act.is_running() { commands.push("{need.run} {act.name}") }
+    if act.step == "stop" { commands.push("{need.stop} {act.name} (stop)") }
+  }
+
+  commands
 }

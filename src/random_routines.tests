@@ -1,18 +1,25 @@
 // Rehearses random robots and trees against random readings.
 import random
 import ./fixtures
-import ./model { Model }
+import ./model { Frame, Robot }
 import ./reasons { Narrator }
 import ./rehearsals { Tick }
 import ./routines { Routine }
 
-data Trial { plain: Model, routine: Routine, switches: List<Text>, ticks: List<Tick> }
+// Each tick has the switches that are on, and the frame that the plain model gives.
+pub data Trial {
+  robot: Robot,
+  routine: Routine,
+  ticks: List<Tick>,
+  switches: List<Text>,
+  frames: List<Frame>,
+}
 
 // Each switch flips now and then, so that actions have time to finish.
-fn trial_of(seed: u64) -> Trial {
+pub fn trial_of(seed: u64) -> Trial {
   var rng = random.new(seed), lines = List<Text>(), switches = List<Text>(), on = "-"
   robot = model.build_robot(edit rng)
-  plain = model.grow(robot, edit rng, edit lines)
+  var plain = model.grow(robot, edit rng, edit lines)
   for _ in 0..40 {
     for switch in model.switches {
       if rng.below(5) == 0 {
@@ -25,17 +32,18 @@ fn trial_of(seed: u64) -> Trial {
 
   routine = routines.parse("tree\n {lines.join("\n ")}\n{robot.declarations()}")
   ticks = fixtures.ticks_of(routine, switches.join(" "))
-  Trial { plain, routine, switches, ticks }
+  switches.truncate(ticks.size)
+  frames = switches.map(word => plain.tick(word))
+  Trial { robot, routine, ticks, switches, frames }
 }
 
 test "every tick matches the plain model" (seed: u64) {
-  Trial { plain, routine, switches, ticks } = trial_of(seed)
-  var expected = plain
+  Trial { routine, ticks, frames, .. } = trial_of(seed)
   for at, tick in ticks {
-    (steps, status) = expected.tick(switches[at])
+    steps = frames[at].acts.filter_map(act => "{try act.step} {act.line}")
     found = tick.steps.map(step => "{step.phase.name} {routine.nodes[step.job.node].line}")
     expect found.sorted() == steps.sorted()
-    expect tick.outcome().name == status
+    expect tick.outcome().name == frames[at].status
   }
 }
 
