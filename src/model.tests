@@ -65,7 +65,11 @@ pub fn Robot.declarations(self) -> Text {
 
 pub fn Deed.mechanisms(self) -> List<Text> { @needs.map(need => need.mechanism) }
 
-type Answer = busy | yes | no
+table Answer | status: Str | mark: Str {
+  busy       | "running"   | "#"
+  yes        | "succeeded" | "+"
+  no         | "failed"    | "x"
+}
 
 fn Deed.answer(self, ran: Int, on: Str) -> Answer {
   if @fail_if is some(switch) and on.contains(switch) { return :no }
@@ -225,6 +229,7 @@ pub data Act {
   name: Text,
   deed: Deed,
   is_wanted: Bool,
+  ran: Int,  // before this tick
   is_outranked: Bool = false,
   step: Text? = none,  // "start", "proceed" or "stop"
 }
@@ -233,14 +238,21 @@ pub fn Act.is_running(self) -> Bool { @step == "start" or @step == "proceed" }
 
 pub fn Act.is_waiting(self) -> Bool { @is_wanted and not @is_running() }
 
-// All that should be printed about a tick.
-pub data Frame { acts: List<Act>, status: Text, branches: Text }
+// All that should be printed about a tick. It has a mark for each line of the tree, from line 2 on.
+pub data Frame { acts: List<Act>, status: Text, branches: Text, marks: Text }
 
 pub fn Model.tick(edit self, on: Str) -> Frame {
   answer = @ask(on)
   var claimed = List<Text>(), stopping = List<Text>(), acts = List<Act>()
   @for_each_deed((edit node, deed) => {
-    var act = Act { line: node.line, name: node.name, deed, is_wanted: node.last == :busy }
+    var act = Act {
+      line: node.line,
+      name: node.name,
+      deed,
+      is_wanted: node.last == :busy,
+      ran: node.ran,
+    }
+
     act.is_outranked = act.is_wanted and deed.needs.any(need => claimed.has(need.mechanism))
     if act.is_wanted and not act.is_outranked {
       claimed.append(deed.mechanisms())
@@ -265,14 +277,21 @@ pub fn Model.tick(edit self, on: Str) -> Frame {
     at += 1
   })
 
-  status: Text = match answer {
-    :busy => "running"
-    :yes => "succeeded"
-    :no => "failed"
+  branches = if answer == :busy { @branches(acts) } else { "-" }
+  Frame { acts, status: answer.status, branches, marks: @marks(acts, on) }
+}
+
+fn Model.marks(self, acts: [Act], on: Str) -> Text {
+  var own: Text = if @shown is some(answer) { answer.mark } else { "." }
+  if acts.first_where(act => act.line == @line) is some(act) {
+    if act.is_waiting() { own = "~" }
+    if act.step == "stop" {
+      ending = act.deed.answer(act.ran, on)
+      own = if ending == :busy { "!" } else { ending.mark }
+    }
   }
 
-  branches = if answer == :busy { @branches(acts) } else { "-" }
-  Frame { acts, status, branches }
+  own + @children.map(child => child.marks(acts, on)).join("")
 }
 
 fn Model.branches(self, acts: [Act]) -> Text {
