@@ -95,6 +95,7 @@ pub type Model {
   children: List<Model> = [],
   last: Answer? = none,   // none if the last tick didn't reach it
   shown: Answer? = none,  // the same, but kept when `repeat` starts it over
+  is_new_result: Bool = false,
   ran: Int = 0,
   place: Int = 0,
 }
@@ -155,6 +156,7 @@ fn Model.leave(edit self, on: Str) {
 
   @last = none
   @shown = none
+  @is_new_result = false
   for edit child in @children { child.leave(on) }
 }
 
@@ -180,6 +182,7 @@ fn Model.ask(edit self, on: Str) -> Answer {
     }
   }
 
+  @is_new_result = answer != :busy and @last != answer
   @last = answer
   @shown = answer
   answer
@@ -229,7 +232,8 @@ pub data Act {
   name: Text,
   deed: Deed,
   is_wanted: Bool,
-  ran: Int,  // before this tick
+  ran: Int,         // before this tick
+  has_ended: Bool,  // by itself and on this tick, whether or not it had started
   is_outranked: Bool = false,
   step: Text? = none,  // "start", "proceed" or "stop"
 }
@@ -251,6 +255,7 @@ pub fn Model.tick(edit self, on: Str) -> Frame {
       deed,
       is_wanted: node.last == :busy,
       ran: node.ran,
+      has_ended: node.is_new_result or (node.ran > 0 and deed.answer(node.ran, on) != :busy),
     }
 
     act.is_outranked = act.is_wanted and deed.needs.any(need => claimed.has(need.mechanism))

@@ -49,6 +49,15 @@ test "a mechanism that's taken by a parallel branch" {
   ]
 }
 
+test "only the mechanisms that both actions need are named" {
+  expect last_reasons("- - -", "parallel\n sequence\n  do lift\n  do dodge\n do climb")
+    .has("climb waits: dodge has priority for drive")
+  expect last_reasons("-", "parallel\n do climb\n do lift")
+    .has("lift waits: climb has priority for arm")
+  expect last_reasons("- - -", "sequence\n do lift\n do climb")
+    .has("climb waits: lift is using arm for its stop step")
+}
+
 test "what goes on unchanged is said once" {
   expect last_reasons("- -", "parallel\n do cruise\n do climb").is_empty()
   expect last_reasons("y y", "repeat\n do reach").is_empty()
