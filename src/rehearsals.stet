@@ -50,20 +50,19 @@ pub fn Rehearsal.tick(edit self, number: Int, readings: [F64]) -> Tick {
     if walk.ending(job.node) is some(ending) { endings[job.node] = ending }
   }
 
-  top = walk.visit(routines.root)
-  var statuses = Map<NodeId, Status>(), wanted = List<Job>()
-  top.for_each(visit => {
-    statuses[visit.node] = visit.status
-    if @routine.nodes[visit.node].kind is not :action(_) { return }
-    if visit.status == :running {
-      wanted.push(job_at(@routine, visit.node))
-    } else if walk.ending(visit.node) is some(ending) {
-      endings[visit.node] = ending
+  statuses = walk.statuses()
+  var wanted = List<Job>()
+  for id, status in statuses {
+    if @routine.nodes[id].kind is not :action(_) { continue }
+    if status == :running {
+      wanted.push(job_at(@routine, id))
+    } else if walk.ending(id) is some(ending) {
+      endings[id] = ending
     }
-  })
+  }
 
   steps = @arbiter.tick(wanted)
-  var next = walk.memory_after(top)
+  var next = walk.memory_after(statuses)
   for job in @arbiter.running {
     next.ticks_run[job.node] = (@memory.ticks_run.get(job.node) else 0) + 1
   }

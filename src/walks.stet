@@ -6,7 +6,7 @@ import ./routines { NodeId, Routine }
 pub type Status = running | succeeded | failed
 
 // A line that the walk reached, and those of its children that it reached, in order.
-pub data Visit { node: NodeId, status: Status, children: List<Visit> = [] }
+data Visit { node: NodeId, status: Status, children: List<Visit> = [] }
 
 // Where a remembering sequence stands, by the positions of its steps.
 pub type Place = at(Size) | failed_at(Size) | complete
@@ -41,7 +41,7 @@ spec fn Walk.is_fresh(self, visit: Visit) -> Bool {
   }
 }
 
-pub fn Walk.visit(self, id: NodeId) -> Visit {
+fn Walk.visit(self, id: NodeId) -> Visit {
   claim result.node == id and @is_fresh(result)
 
   // A plain sequence begins at its first step on every tick. It gets past a step only if that
@@ -145,20 +145,44 @@ fn Walk.visit_together(self, id: NodeId, deciding: Status, otherwise: Status) ->
   Visit { node: id, status, children }
 }
 
-// Calls `see` on this visit and all that are under it, highest priority first.
-pub fn Visit.for_each(self, see: fn(Visit)) {
-  see(self)
-  for child in @children { child.for_each(see) }
+// Returns the status of each line that the walk reaches. They're highest priority first, and each
+// branch comes before the lines under it.
+pub fn Walk.statuses(self) -> Map<NodeId, Status> {
+  var statuses = Map<NodeId, Status>()
+  @visit(routines.root).record(edit statuses)
+  statuses
+}
+
+fn Visit.record(self, edit statuses: Map<NodeId, Status>) {
+  statuses[@node] = @status
+  for child in @children { child.record(edit statuses) }
 }
 
 // Returns the statuses and places that this walk leaves for the next tick.
-pub fn Walk.memory_after(self, top: Visit) -> Memory {
+pub fn Walk.memory_after(self, statuses: Map<NodeId, Status>) -> Memory {
   var next = Memory {}
   for id, place in @memory.places {
-    if place is :at(step) { next.places[id] = :at(@place_if_interrupted(id, step)) }
+    if place is :at(step) and not statuses.has(id) {
+      next.places[id] = :at(@place_if_interrupted(id, step))
+    }
   }
 
-  @record(top, edit next, starts_over: false)
+  for id, status in statuses {
+    node = @routine.nodes[id]
+    starts_over = status != :running
+      and node.parent is some(parent)
+      and (@routine.nodes[parent].kind is :repeat or not next.statuses.has(parent))
+    if starts_over { continue }
+    next.statuses[id] = status
+    if status == :succeeded {
+      if node.kind is :remembering_sequence { next.places[id] = :complete }
+    } else if node.parent is some(parent) and @routine.nodes[parent].kind is :remembering_sequence {
+      // A sequence is running, or has failed, at the one step that hasn't succeeded.
+      place = @routine.nodes[parent].children.find(id) else panic("a parent lists its children")
+      next.places[parent] = if status == :running { :at(place) } else { :failed_at(place) }
+    }
+  }
+
   next
 }
 
@@ -168,27 +192,4 @@ fn Walk.place_if_interrupted(self, id: NodeId, place: Size) -> Size {
   has_succeeded =
     @memory.ticks_run.has(step) and @ending(step) is some(ending) and ending.is_success
   if has_succeeded { place + 1 } else { place }
-}
-
-fn Walk.record(self, visit: Visit, edit next: Memory, starts_over: Bool) {
-  node = @routine.nodes[visit.node]
-  if starts_over {
-    _ = next.places.swap_remove(visit.node)
-  } else {
-    next.statuses[visit.node] = visit.status
-    if node.kind is :remembering_sequence {
-      next.places[visit.node] = place_after(visit, node.children)
-    }
-  }
-
-  for child in visit.children {
-    @record(child, edit next, starts_over or (node.kind is :repeat and child.status != :running))
-  }
-}
-
-fn place_after(visit: Visit, steps: [NodeId]) -> Place {
-  if visit.status == :succeeded { return :complete }
-  last = visit.children.last() else panic("a sequence runs or fails by one of its steps")
-  place = steps.find(last.node) else panic("a sequence visits only its own steps")
-  if visit.status == :running { :at(place) } else { :failed_at(place) }
 }
