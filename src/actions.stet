@@ -17,6 +17,12 @@ pub data Action {
   timeout: Ticks? = none,
 }
 
+pub spec fn are_distinct(motors: [Motor]) -> Bool {
+  every i in 0..motors.size {
+    every j in 0..i { motors[j].mechanism != motors[i].mechanism }
+  }
+}
+
 pub table Ending | is_success: Bool {
   gave_up        | false
   reached_goal   | true
@@ -37,6 +43,8 @@ type Clause = needs | run | stop | until | takes | fail_if | timeout
 
 // Reads the lines under `action NAME`, which may come in any order.
 pub fn parse(name: Str, lines: [Block], mechanisms: [Text], sensors: [Sensor]) -> Action {
+  claim if succeeds { are_distinct(result.motors) }
+
   var clauses = Map<Clause, Words>()
   for line in lines {
     line.expect_no_children()

@@ -1,6 +1,6 @@
 // The chart: a row for each tick, with each mechanism's command and the branches that are running.
 import ./actions { Motor }
-import ./arbiter { Phase }
+import ./arbiter { Phase, Step }
 import ./reasons { Narrator }
 import ./rehearsals { Tick }
 import ./routines { NodeId, Routine }
@@ -47,6 +47,8 @@ pub fn Chart.header(self) -> Text { @line("tick", @columns(@routine.mechanisms, 
 
 // Returns the next tick's row with its reasons under it, or nothing if the tick is left out.
 pub fn Chart.add(edit self, tick: Tick) -> Text {
+  proved require rehearsals.share_no_mechanism(@routine, tick.steps)
+
   running = if tick.outcome() == :running { @branches(tick, routines.root) } else { "-" }
   columns = @columns(@commands(tick), running)
   sentences = @narrator.explain(tick)
@@ -55,10 +57,43 @@ pub fn Chart.add(edit self, tick: Tick) -> Text {
   @line("{tick.number}", columns) + sentences.map(reason => @line("", "  * {reason}")).join("")
 }
 
+// Whether the cells have a step's commands for these motors.
+spec fn Chart.shows(self, cells: [Text], step: Step, motors: [Motor]) -> Bool {
+  every motor in motors {
+    @routine.nodes.get(step.job.node) is some(node)
+      and cells.get(motor.mechanism) == command(node.name, motor, step.phase)
+  }
+}
+
 fn Chart.commands(self, tick: Tick) -> List<Text> {
+  proved require rehearsals.share_no_mechanism(@routine, tick.steps)
+  claim result.size == @routine.mechanisms.size
+
+  // Every command of every step is shown under its mechanism, so none hides another.
+  claim every step in tick.steps { @shows(result, step, @routine.motors_at(step.job.node)) }
+
+  // Nothing else is shown.
+  claim every mechanism, cell in result {
+    cell == "-" or any step in tick.steps {
+      any motor in @routine.motors_at(step.job.node) { motor.mechanism == mechanism }
+    }
+  }
+
   var commands = List<Text>.filled(@routine.mechanisms.size, "-")
-  for step in tick.steps {
-    for motor in @routine.action_at(step.job.node).motors {
+  for at, step in tick.steps {
+    invariant commands.size == @routine.mechanisms.size
+    invariant every done in tick.steps[..at] {
+      @shows(commands, done, @routine.motors_at(done.job.node))
+    }
+
+    for count, motor in @routine.action_at(step.job.node).motors {
+      invariant commands.size == @routine.mechanisms.size
+      invariant every done in tick.steps[..at] {
+        @shows(commands, done, @routine.motors_at(done.job.node))
+      }
+
+      invariant @shows(commands, step, @routine.motors_at(step.job.node)[..count])
+
       commands[motor.mechanism] = command(@routine.nodes[step.job.node].name, motor, step.phase)
     }
   }

@@ -38,10 +38,33 @@ pub type Rehearsal {
   memory: Memory = Memory {},
   arbiter: Arbiter = Arbiter.new(),
 }
+  claim every job in @arbiter.running { is_job_of(@routine, job) }
+
+// Whether a job claims just the mechanisms that its action has commands for.
+spec fn is_job_of(routine: Routine, job: Job) -> Bool {
+  job.needs == routine.motors_at(job.node).map(motor => motor.mechanism)
+}
+
+// Whether no mechanism gets commands from two of these steps, going by the routine's own actions.
+pub spec fn share_no_mechanism(routine: Routine, steps: [Step]) -> Bool {
+  every i in 0..steps.size {
+    every j in 0..i {
+      every motor in routine.motors_at(steps[i].job.node) {
+        every other in routine.motors_at(steps[j].job.node) { motor.mechanism != other.mechanism }
+      }
+    }
+  }
+}
 
 pub fn Rehearsal.new(routine: Routine) -> Rehearsal { Rehearsal { routine } }
 
 pub fn Rehearsal.tick(edit self, number: Int, readings: [F64]) -> Tick {
+  claim identical(@routine, old @routine)
+
+  // Two actions never control the same mechanism in one tick.
+  claim every step in result.steps { is_job_of(@routine, step.job) }
+  claim share_no_mechanism(@routine, result.steps)
+
   walk = Walk { routine: @routine, memory: @memory, readings }
 
   // A running action may end by itself on the tick that the tree leaves it. It isn't interrupted.
@@ -53,6 +76,8 @@ pub fn Rehearsal.tick(edit self, number: Int, readings: [F64]) -> Tick {
   statuses = walk.statuses()
   var wanted = List<Job>()
   for id, status in statuses {
+    invariant every job in wanted { is_job_of(@routine, job) }
+
     if @routine.nodes[id].kind is not :action(_) { continue }
     if status == :running {
       wanted.push(job_at(@routine, id))
@@ -62,6 +87,9 @@ pub fn Rehearsal.tick(edit self, number: Int, readings: [F64]) -> Tick {
   }
 
   steps = @arbiter.tick(wanted)
+  prove every step in steps { step == Step { job: step.job, phase: step.phase } }
+  prove every step in steps { (old @arbiter).running.has(step.job) or wanted.has(step.job) }
+  prove every step in steps { is_job_of(@routine, step.job) }
   var next = walk.memory_after(statuses)
   for job in @arbiter.running {
     next.ticks_run[job.node] = (@memory.ticks_run.get(job.node) else 0) + 1
@@ -72,6 +100,8 @@ pub fn Rehearsal.tick(edit self, number: Int, readings: [F64]) -> Tick {
 }
 
 fn job_at(routine: Routine, node: NodeId) -> Job {
+  claim result.node == node and is_job_of(routine, result)
+
   Job { node, needs: routine.action_at(node).motors.map(motor => motor.mechanism) }
 }
 

@@ -1,5 +1,5 @@
 // A whole routine: its declarations, its actions and its tree.
-import ./actions { Action }
+import ./actions { Action, Motor }
 import ./conditions { Condition, Sensor }
 import ./source { Block, Mistake, Words }
 
@@ -32,6 +32,16 @@ pub type Routine {
   pub readonly sensors: List<Sensor> = [],
   pub readonly actions: List<Action> = [],
   pub readonly nodes: List<Node> = [],
+}
+  // An action has one command for each mechanism that it needs.
+  claim every action in @actions { actions.are_distinct(action.motors) }
+
+// The motors of a `do` line's action. Any other line has none.
+pub spec fn Routine.motors_at(self, id: NodeId) -> [Motor] {
+  node = @nodes.get(id) else return []
+  :action(position) = node.kind else return []
+  action = @actions.get(position) else return []
+  action.motors
 }
 
 pub fn Routine.action_at(self, id: NodeId) -> read Action {
