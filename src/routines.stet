@@ -36,6 +36,23 @@ pub type Routine {
   // An action has one command for each mechanism that it needs.
   claim every action in @actions { actions.are_distinct(action.motors) }
 
+  // The nodes form a tree, so a walk reaches each at most once.
+  claim are_linked(@nodes)
+
+// Whether each node's children come after it, in order, and name it as their parent.
+pub spec fn are_linked(nodes: [Node]) -> Bool {
+  every id, node in nodes {
+    rise(node.children)
+      and every child in node.children { id < child < nodes.size and nodes[child].parent == id }
+  }
+}
+
+pub spec fn rise(ids: [NodeId]) -> Bool {
+  every i in 0..ids.size {
+    every j in 0..i { ids[j] < ids[i] }
+  }
+}
+
 // The motors of a `do` line's action. Any other line has none.
 pub spec fn Routine.motors_at(self, id: NodeId) -> [Motor] {
   node = @nodes.get(id) else return []
@@ -137,6 +154,15 @@ fn expect_children(block: Block) {
 }
 
 fn Routine.add_node(edit self, block: Block, parent: NodeId?) -> NodeId {
+  claim if succeeds {
+    result == old @nodes.size and result < @nodes.size and @nodes[result].parent == parent
+  }
+
+  claim @nodes.size >= old @nodes.size and every id in 0..old @nodes.size {
+    @nodes[id].parent == (old @nodes)[id].parent
+      and @nodes[id].children == (old @nodes)[id].children
+  }
+
   (kind, name) = @parse_node(block.words())
   match kind {
     :condition(_) | :action(_) => block.expect_no_children()
