@@ -1,5 +1,7 @@
 // One tick's walk down the tree, which finds the status of each line that it reaches. A walk starts
 // and stops nothing, so a branch that's cut short in the same tick never touches a motor.
+part proofs/walks
+
 import ./actions { Ending }
 import ./routines { NodeId, Routine }
 
@@ -14,7 +16,7 @@ pub type Place = at(Size) | failed_at(Size) | complete
 // What one tick leaves for the next.
 pub data Memory {
   // The statuses of the last tick, apart from those of a branch that `repeat` starts over.
-  statuses: Map<NodeId, Status> = Map(),
+  statuses: Statuses = Map(),
 
   // How many ticks each running action has run.
   ticks_run: Map<NodeId, Int> = Map(),
@@ -25,24 +27,64 @@ pub data Memory {
 
 pub data Walk { routine: read Routine, memory: read Memory, readings: [F64] }
 
-// Whether the visits are of the first of these steps, in order and with none left out.
-spec fn begin_with(visits: [Visit], steps: [NodeId]) -> Bool {
-  visits.size <= steps.size
-    and (visits.size > 0 or steps.size == 0)
-    and every at in 0..visits.size { visits[at].node == steps[at] }
+pub type Statuses = Map<NodeId, Status>
+
+// Whether a branch begins at the step `first`, reaches none before it, and gets past a step exactly
+// when that has the status `go_on`.
+pub spec fn goes_in_order(statuses: Statuses, steps: [NodeId], first: Int, go_on: Status) -> Bool {
+  every at, step in steps {
+    statuses.has(step)
+      == (at == first or (at > 0 and at > first and statuses.get(steps[at - 1]) == go_on))
+  }
 }
 
-// Whether a visit to a condition gives its answer for this tick's readings.
-spec fn Walk.is_fresh(self, visit: Visit) -> Bool {
-  if @routine.nodes.get(visit.node) is some(node) and node.kind is :condition(condition) {
-    visit.status == if condition.holds(@readings) { :succeeded } else { :failed }
-  } else {
-    true
+// Whether a branch has the status `go_on` if all the steps that it reaches do, and otherwise the
+// status of the only one that doesn't.
+pub spec fn ends_by_one_step(
+  statuses: Statuses,
+  steps: [NodeId],
+  status: Status,
+  go_on: Status,
+) -> Bool {
+  (status == go_on or any step in steps { statuses.get(step) == status }) and every step in steps {
+    if statuses.get(step) is some(own) and own != go_on {
+      own == status
+        and every other in steps { other == step or (statuses.get(other) else go_on) == go_on }
+    }
   }
+}
+
+// Whether a line that's reached follows the rule for its kind. Other kinds are only tested.
+pub spec fn Walk.follows_rule(self, statuses: Statuses, id: NodeId) -> Bool {
+  opaque
+  node = @routine.nodes.get(id) else return false
+  status = statuses.get(id) else return false
+  steps = node.children
+  match node.kind {
+    :condition(condition) => status == if condition.holds(@readings) { :succeeded } else { :failed }
+    :sequence => goes_in_order(statuses, steps, 0, :succeeded)
+      and ends_by_one_step(statuses, steps, status, :succeeded)
+    :fallback => goes_in_order(statuses, steps, 0, :failed)
+      and ends_by_one_step(statuses, steps, status, :failed)
+    :remembering_sequence => ends_by_one_step(statuses, steps, status, :succeeded)
+      and if (@memory.places.get(id) else :at(0)) is :at(place) {
+        goes_in_order(statuses, steps, place, :succeeded)
+      }
+    :action(_) | :parallel_all | :parallel_any | :repeat => true
+  }
+}
+
+// Whether a line is the root, or its parent is reached.
+pub spec fn has_way_in(routine: Routine, statuses: Statuses, id: NodeId) -> Bool {
+  id == routines.root
+    or (routine.nodes.get(id) is some(node)
+      and node.parent is some(parent)
+      and statuses.has(parent))
 }
 
 fn Walk.visit(self, id: NodeId) -> Visit {
   claim result.node == id and @is_fresh(result)
+  claim @is_sound(result)
 
   // A plain sequence begins at its first step on every tick. It gets past a step only if that
   // succeeds on this tick, so every condition before the step that it's on is true now.
@@ -98,6 +140,8 @@ pub fn Walk.ending(self, id: NodeId) -> Ending? {
 
 // Returns the steps that a remembering sequence hasn't put behind it.
 fn Walk.remaining_steps(self, id: NodeId) -> List<NodeId> {
+  claim routines.rise(result) and every step in result { @routine.nodes[id].children.has(step) }
+
   steps = @routine.nodes[id].children
   match @memory.places.get(id) else :at(0) {
     :at(place) => copy steps[place..]
@@ -113,6 +157,8 @@ fn Walk.remaining_steps(self, id: NodeId) -> List<NodeId> {
 // Visits each step until one has a status other than `go_on`.
 fn Walk.visit_in_order(self, id: NodeId, steps: [NodeId], go_on: Status) -> Visit {
   claim result.node == id and begin_with(result.children, steps)
+  claim went_in_order(result, steps, go_on)
+  claim every child in result.children { @is_sound(child) }
   claim every at, child in result.children {
     @is_fresh(child)
       and child.status == if at < result.children.size - 1 { go_on } else { result.status }
@@ -132,7 +178,9 @@ fn Walk.visit_in_order(self, id: NodeId, steps: [NodeId], go_on: Status) -> Visi
 // Visits every branch. If one has the deciding status, those that are still running are left out,
 // as if the walk hadn't reached them.
 fn Walk.visit_together(self, id: NodeId, deciding: Status, otherwise: Status) -> Visit {
-  claim result.node == id
+  proved require deciding != :running
+  claim result.node == id and @has_own_children(result)
+  claim every child in result.children { @is_sound(child) }
 
   var children = List<Visit>()
   for branch in @routine.nodes[id].children { children.push(@visit(branch)) }
@@ -147,19 +195,52 @@ fn Walk.visit_together(self, id: NodeId, deciding: Status, otherwise: Status) ->
 
 // Returns the status of each line that the walk reaches. They're highest priority first, and each
 // branch comes before the lines under it.
-pub fn Walk.statuses(self) -> Map<NodeId, Status> {
-  var statuses = Map<NodeId, Status>()
-  @visit(routines.root).record(edit statuses)
+pub fn Walk.statuses(self) -> Statuses {
+  claim result.has(routines.root)
+  claim every id, _ in result {
+    has_way_in(@routine, result, id) and @follows_rule(result, id)
+  }
+
+  // Nothing is left running once the tree has ended.
+  claim every _, status in result {
+    if status == :running { result.get(routines.root) == :running }
+  }
+
+  var statuses = Statuses()
+  @record(@visit(routines.root), edit statuses)
   statuses
 }
 
-fn Visit.record(self, edit statuses: Map<NodeId, Status>) {
-  statuses[@node] = @status
-  for child in @children { child.record(edit statuses) }
+fn Walk.record(self, visit: Visit, edit statuses: Statuses) {
+  proved require @is_sound(visit)
+  proved require not statuses.has(visit.node) and has_way_in(@routine, statuses, visit.node)
+  proved require every id, _ in statuses { has_way_in(@routine, statuses, id) }
+  claim @has_recorded(visit, old statuses, statuses)
+  claim every id, _ in statuses { (old statuses).has(id) or @follows_rule(statuses, id) }
+
+  spec before = statuses
+  statuses[visit.node] = visit.status
+  for at, child in visit.children {
+    invariant @has_recorded(visit, before, statuses)
+    invariant @lists_children(statuses, visit.node, visit.children[..at])
+    invariant every id, _ in statuses {
+      before.has(id) or id == visit.node or @follows_rule(statuses, id)
+    }
+
+    spec earlier = statuses
+    @record(child, edit statuses)
+    prove every id, _ in earlier {
+      if not before.has(id) and id != visit.node { @follows_rule(statuses, id) }
+    } by {
+      @rule_is_local(earlier, statuses, id)
+    }
+  }
+
+  proof @rule_carries_over(visit, statuses)
 }
 
 // Returns the statuses and places that this walk leaves for the next tick.
-pub fn Walk.memory_after(self, statuses: Map<NodeId, Status>) -> Memory {
+pub fn Walk.memory_after(self, statuses: Statuses) -> Memory {
   var next = Memory {}
   for id, place in @memory.places {
     if place is :at(step) and not statuses.has(id) {
