@@ -1,9 +1,8 @@
 // Runs a routine tick by tick: the walk says which actions are wanted, and the arbiter which run.
-import ./actions { Ending }
 import ./arbiter { Arbiter, Job, Step, Wait }
 import ./routines { NodeId, Routine }
 import ./scripts { Script }
-import ./walks { Memory, Status, Walk }
+import ./walks { Endings, Memory, Status, Statuses, Walk }
 
 // All that happened on one tick.
 pub data Tick {
@@ -14,10 +13,10 @@ pub data Tick {
   memory: Memory,
 
   // The lines that the walk reached, highest priority first.
-  statuses: Map<NodeId, Status>,
+  statuses: Statuses,
 
   // The actions that ended by themselves, including any that had no need to start.
-  endings: Map<NodeId, Ending>,
+  endings: Endings,
   steps: List<Step>,
 
   // The actions that the tree asked for, and that didn't get their mechanisms.
@@ -56,19 +55,49 @@ pub spec fn share_no_mechanism(routine: Routine, steps: [Step]) -> Bool {
   }
 }
 
-pub fn Rehearsal.new(routine: Routine) -> Rehearsal { Rehearsal { routine } }
+pub fn Rehearsal.new(routine: Routine) -> Rehearsal {
+  claim result.memory.places.is_empty() and result.arbiter.running.is_empty()
+
+  Rehearsal { routine }
+}
 
 pub fn Rehearsal.tick(edit self, number: Int, readings: [F64]) -> Tick {
-  claim identical(@routine, old @routine)
+  claim identical(@routine, old @routine) and identical(result.memory, old @memory)
 
   // Two actions never control the same mechanism in one tick.
   claim every step in result.steps { is_job_of(@routine, step.job) }
   claim share_no_mechanism(@routine, result.steps)
 
+  // A plain sequence rechecks its conditions, and a remembering one resumes at its place.
+  claim every id, _ in result.statuses {
+    walks.has_way_in(@routine, result.statuses, id)
+      and Walk { routine: @routine, memory: result.memory, readings }.follows_rule(
+        result.statuses, id,
+      )
+  }
+
+  // That place is the step that was running when a tick last reached the sequence.
+  claim every id, _ in result.statuses {
+    walks.stores_place(@routine, result.statuses, id, @memory.place_of(id))
+  }
+
+  // An interruption keeps the place, unless the action there is done on that very tick.
+  claim every id: NodeId {
+    if not result.statuses.has(id) {
+      walks.keeps_place(
+        @routine,
+        result.endings,
+        id,
+        result.memory.place_of(id),
+        @memory.places.get(id),
+      )
+    }
+  }
+
   walk = Walk { routine: @routine, memory: @memory, readings }
 
   // A running action may end by itself on the tick that the tree leaves it. It isn't interrupted.
-  var endings = Map<NodeId, Ending>()
+  var endings = Endings()
   for job in @arbiter.running {
     if walk.ending(job.node) is some(ending) { endings[job.node] = ending }
   }
@@ -90,7 +119,7 @@ pub fn Rehearsal.tick(edit self, number: Int, readings: [F64]) -> Tick {
   prove every step in steps { step == Step { job: step.job, phase: step.phase } }
   prove every step in steps { (old @arbiter).running.has(step.job) or wanted.has(step.job) }
   prove every step in steps { is_job_of(@routine, step.job) }
-  var next = walk.memory_after(statuses)
+  var next = walk.memory_after(statuses, endings)
   for job in @arbiter.running {
     next.ticks_run[job.node] = (@memory.ticks_run.get(job.node) else 0) + 1
   }

@@ -7,6 +7,9 @@ import ./routines { NodeId, Routine }
 
 pub type Status = running | succeeded | failed
 
+pub type Statuses = Map<NodeId, Status>
+pub type Endings = Map<NodeId, Ending>
+
 // A line that the walk reached, and those of its children that it reached, in order.
 data Visit { node: NodeId, status: Status, children: List<Visit> = [] }
 
@@ -26,8 +29,6 @@ pub data Memory {
 }
 
 pub data Walk { routine: read Routine, memory: read Memory, readings: [F64] }
-
-pub type Statuses = Map<NodeId, Status>
 
 // Whether a branch begins at the step `first`, reaches none before it, and gets past a step exactly
 // when that has the status `go_on`.
@@ -239,16 +240,99 @@ fn Walk.record(self, visit: Visit, edit statuses: Statuses) {
   proof @rule_carries_over(visit, statuses)
 }
 
+// The place that a remembering sequence is part of the way through, if it is.
+pub spec fn Memory.place_of(self, id: NodeId) -> Size? {
+  if @places.get(id) is some(:at(place)) { place } else { none }
+}
+
+// Whether a remembering sequence that's reached has the place of the step that's running, or none
+// if it has ended.
+pub spec fn stores_place(routine: Routine, statuses: Statuses, id: NodeId, place: Size?) -> Bool {
+  node = routine.nodes.get(id) else return false
+  if node.kind is :remembering_sequence and statuses.get(id) == :running {
+    place is some(at) and node.children.get(at) is some(step) and statuses.get(step) == :running
+  } else {
+    place is none
+  }
+}
+
+// Whether a sequence that isn't reached keeps its place. It moves on by one step only if the action
+// there is done on this very tick.
+pub spec fn keeps_place(
+  routine: Routine,
+  endings: Endings,
+  id: NodeId,
+  before: Size?,
+  after: Place?,
+) -> Bool {
+  place = before else return after is none
+  is_done = routine.nodes.get(id) is some(node)
+    and node.children.get(place) is some(step)
+    and endings.get(step) is some(:reached_goal | :took_its_ticks)
+  after is some(:at(kept)) and kept == if is_done { place + 1 } else { place }
+}
+
 // Returns the statuses and places that this walk leaves for the next tick.
-pub fn Walk.memory_after(self, statuses: Statuses) -> Memory {
+pub fn Walk.memory_after(self, statuses: Statuses, endings: Endings) -> Memory {
+  proved require every id, _ in statuses {
+    has_way_in(@routine, statuses, id) and @follows_rule(statuses, id)
+  }
+
+  claim result.ticks_run.is_empty()
+  claim every id: NodeId {
+    if not statuses.has(id) {
+      keeps_place(@routine, endings, id, @memory.place_of(id), result.places.get(id))
+    }
+  }
+
+  claim every id, _ in statuses { stores_place(@routine, statuses, id, result.place_of(id)) }
+
   var next = Memory {}
   for id, place in @memory.places {
+    invariant next.ticks_run.is_empty()
+    invariant every other: NodeId {
+      if statuses.has(other) or _rest.has(other) {
+        not next.places.has(other)
+      } else {
+        keeps_place(@routine, endings, other, @memory.place_of(other), next.places.get(other))
+      }
+    }
+
     if place is :at(step) and not statuses.has(id) {
-      next.places[id] = :at(@place_if_interrupted(id, step))
+      next.places[id] = :at(@place_if_interrupted(id, step, endings))
+    }
+  }
+
+  prove every id, status in statuses {
+    if @routine.nodes[id].kind is :remembering_sequence {
+      ends_by_one_step(statuses, @routine.nodes[id].children, status, :succeeded)
     }
   }
 
   for id, status in statuses {
+    invariant next.ticks_run.is_empty()
+    invariant every other: NodeId {
+      if not statuses.has(other) {
+        keeps_place(@routine, endings, other, @memory.place_of(other), next.places.get(other))
+      }
+    }
+
+    invariant every other, _ in statuses {
+      if next.place_of(other) is not none {
+        stores_place(@routine, statuses, other, next.place_of(other))
+      }
+    }
+
+    invariant every other, _ in statuses {
+      every step in @routine.nodes[other].children {
+        if @routine.nodes[other].kind is :remembering_sequence
+            and statuses.get(step) == :running
+            and not _rest.has(step) {
+          next.place_of(other) is not none
+        }
+      }
+    }
+
     node = @routine.nodes[id]
     starts_over = status != :running
       and node.parent is some(parent)
@@ -268,9 +352,7 @@ pub fn Walk.memory_after(self, statuses: Statuses) -> Memory {
 }
 
 // An action that succeeds on the very tick that its sequence is interrupted isn't done again.
-fn Walk.place_if_interrupted(self, id: NodeId, place: Size) -> Size {
+fn Walk.place_if_interrupted(self, id: NodeId, place: Size, endings: Endings) -> Size {
   step = @routine.nodes[id].children.get(place) else return place
-  has_succeeded =
-    @memory.ticks_run.has(step) and @ending(step) is some(ending) and ending.is_success
-  if has_succeeded { place + 1 } else { place }
+  if endings.get(step) is some(ending) and ending.is_success { place + 1 } else { place }
 }
