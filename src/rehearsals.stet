@@ -1,5 +1,5 @@
 // Runs a routine tick by tick: the walk says which actions are wanted, and the arbiter which run.
-import ./arbiter { Arbiter, Job, Step, Wait }
+import ./arbiter { Arbiter, Job, Phase, Step, Wait }
 import ./routines { NodeId, Routine }
 import ./scripts { Script }
 import ./walks { Endings, Memory, Status, Statuses, Walk }
@@ -55,6 +55,30 @@ pub spec fn share_no_mechanism(routine: Routine, steps: [Step]) -> Bool {
   }
 }
 
+spec fn Rehearsal.is_running(self, id: NodeId) -> Bool {
+  any job in @arbiter.running { job.node == id }
+}
+
+spec fn Tick.has_step(self, id: NodeId, phase: Phase) -> Bool {
+  any step in @steps { step.job.node == id and step.phase == phase }
+}
+
+spec fn compete(routine: Routine, one: NodeId, other: NodeId) -> Bool {
+  opaque
+  any motor in routine.motors_at(one) {
+    any theirs in routine.motors_at(other) { theirs.mechanism == motor.mechanism }
+  }
+}
+
+// Whether another action needs a mechanism of this one's, and is either called for or stopping.
+spec fn Tick.has_rival(self, routine: Routine, id: NodeId) -> Bool {
+  any other: NodeId {
+    other != id
+      and (@statuses.get(other) == :running or @has_step(other, :stop))
+      and compete(routine, id, other)
+  }
+}
+
 pub fn Rehearsal.new(routine: Routine) -> Rehearsal {
   claim result.memory.places.is_empty() and result.arbiter.running.is_empty()
 
@@ -67,6 +91,36 @@ pub fn Rehearsal.tick(edit self, number: Int, readings: [F64]) -> Tick {
   // Two actions never control the same mechanism in one tick.
   claim every step in result.steps { is_job_of(@routine, step.job) }
   claim share_no_mechanism(@routine, result.steps)
+
+  // An action that ceases to run has a stop step, and no other has one.
+  claim every id: NodeId {
+    was_running = (old self).is_running(id)
+    result.has_step(id, :stop) == (was_running and not @is_running(id))
+      and result.has_step(id, :proceed) == (was_running and @is_running(id))
+      and result.has_step(id, :start) == (not was_running and @is_running(id))
+  }
+
+  // It has just the one, which comes before anything starts.
+  claim every i, step in result.steps {
+    every earlier in result.steps[..i] {
+      earlier.job.node != step.job.node and (step.phase != :stop or earlier.phase == :stop)
+    }
+  }
+
+  // An action runs only while the tree calls for it, and none outlasts the tree.
+  claim every job in @arbiter.running {
+    result.statuses.get(job.node) == :running and result.statuses.get(routines.root) == :running
+  }
+
+  // An action that's called for runs, unless another is in its way.
+  claim every id, status in result.statuses {
+    if status == :running and @routine.nodes[id].kind is :action(_) {
+      @is_running(id) or result.has_rival(@routine, id)
+    }
+  }
+
+  // An action that the tree has left ends only with its stop step, so it can't end twice.
+  claim every id, _ in result.endings { result.statuses.has(id) or result.has_step(id, :stop) }
 
   // A plain sequence rechecks its conditions, and a remembering one resumes at its place.
   claim every id, _ in result.statuses {
@@ -106,6 +160,21 @@ pub fn Rehearsal.tick(edit self, number: Int, readings: [F64]) -> Tick {
   var wanted = List<Job>()
   for id, status in statuses {
     invariant every job in wanted { is_job_of(@routine, job) }
+    invariant every job in wanted {
+      statuses.get(job.node) == :running and not _rest.has(job.node)
+    }
+
+    invariant every i in 0..wanted.size {
+      every j in 0..i { wanted[j].node != wanted[i].node }
+    }
+
+    invariant every other, own in statuses {
+      if own == :running and @routine.nodes[other].kind is :action(_) and not _rest.has(other) {
+        any job in wanted { job.node == other }
+      }
+    }
+
+    invariant every other, _ in endings { statuses.has(other) or @is_running(other) }
 
     if @routine.nodes[id].kind is not :action(_) { continue }
     if status == :running {
@@ -119,6 +188,34 @@ pub fn Rehearsal.tick(edit self, number: Int, readings: [F64]) -> Tick {
   prove every step in steps { step == Step { job: step.job, phase: step.phase } }
   prove every step in steps { (old @arbiter).running.has(step.job) or wanted.has(step.job) }
   prove every step in steps { is_job_of(@routine, step.job) }
+  prove every job in wanted {
+    every other in wanted {
+      if other.node != job.node and other.excludes(job) { compete(@routine, job.node, other.node) }
+    }
+  }
+
+  prove every job in wanted {
+    every other in (old @arbiter).running {
+      if other.node != job.node and other.excludes(job) { compete(@routine, job.node, other.node) }
+    }
+  }
+
+  prove every job in (old @arbiter).running {
+    @arbiter.running.has(job) or steps.has(Step { job, phase: :stop })
+  }
+
+  prove every job in wanted {
+    @is_running(job.node)
+      or (any other in wanted {
+        other.node != job.node and compete(@routine, job.node, other.node)
+      })
+      or any step in steps {
+        step.phase == :stop
+          and step.job.node != job.node
+          and compete(@routine, job.node, step.job.node)
+      }
+  }
+
   var next = walk.memory_after(statuses, endings)
   for job in @arbiter.running {
     next.ticks_run[job.node] = (@memory.ticks_run.get(job.node) else 0) + 1
