@@ -49,6 +49,8 @@ test "mistakes in an action" {
   expect mistake_in("needs arm, arm") == "1: `arm` is named twice"
   expect mistake_in("needs arm claw") == "1: expected the end of the line, but found `claw`"
   expect mistake_in("needs arm\nrun arm = 1, arm = 2") == "2: `arm` is named twice"
+  expect mistake_in("needs arm, claw\n{each("run", "stop")} arm = 1 claw = 1")
+    == "2: expected the end of the line, but found `claw = 1`"
   expect mistake_in("needs arm\nrun arm 1") == "2: expected `=`, but found `1`"
   expect mistake_in("needs arm\nrun arm = nan") == "2: expected a number, but found `nan`"
   expect mistake_in("takes 1\ntakes 2") == "2: `go` already has such a line, at line 1"

@@ -76,6 +76,24 @@ test "a missing file or argument exits with 2" with scenarios {
   })
 }
 
+test "a file that isn't UTF-8 can't be read" with scenarios {
+  with_files("do cruise", "1,0,0,0", () => {
+    scenarios.write_file("a.csv", concat(["tick,x,y,z,note\n1,0,0,0,90", [0xb0]]))
+    expect run_command("a.tree a.csv")
+      == CommandResult { exit_code: 2, stderr: "rehearse: a.csv: it isn't UTF-8 text\n" }
+  })
+}
+
+const readme: [u8] = embed "../README.md"
+
+test "the README's first routine prints the README's chart" with scenarios {
+  blocks = readme.utf8_lossy().split_text("```\n").map(block => "{block}")
+  files = [("patrol.tree", blocks[1].bytes), ("patrol.csv", blocks[3].bytes)]
+  scenarios.run(main, autostart: false, files: files, () => {
+    expect run_command("patrol.tree patrol.csv") == CommandResult { stdout: blocks[5] }
+  })
+}
+
 test "--changes leaves out the ticks on which nothing is new" with scenarios {
   with_files("parallel: both\n do cruise\n do lift", "1,0,0,0\n50,,,", () => {
     expect run_command("a.tree a.csv --changes").stdout == """

@@ -82,3 +82,16 @@ test "an action beside it in a parallel isn't why another starts" {
     "cruise starts: the routine begins; `x` is true",
   ]
 }
+
+test "nor is one that ends on the same tick, in a parallel that's under way" {
+  expect last_reasons("- - -", "parallel\n do lift\n sequence\n  do dodge\n  do pause") == [
+    "lift is done: it ran its 2 ticks",
+    "dodge is done: it ran its 2 ticks",
+    "pause starts: dodge is done",
+  ]
+}
+
+test "a sequence that was interrupted at its first step isn't said to resume" {
+  tree = "fallback\n sequence\n  if x\n  do pause\n sequence remember\n  do lift\n  do cruise"
+  expect last_reasons("- x -", tree)[1] == "lift starts: `x` is false"
+}

@@ -67,3 +67,8 @@ test "mistakes in the tree" {
   expect mistake_in("tree\n sequence remembr")
     == "2: expected the end of the line, or `:` and a label, but found `remembr`"
 }
+
+test "a word that's left over on a line isn't ignored" {
+  (text, line) = each(("tree b", 1), ("action a b", 1), ("action a\ntree\n do a b", 3))
+  expect mistake_in(text) == "{line}: expected the end of the line, but found `b`"
+}

@@ -61,3 +61,11 @@ code=0
 [ "$code" = 1 ]
 [ ! -s out ]
 grep -q 'long.csv:1: the header has no column named `bumper`' err
+
+# A chart that can't be written isn't taken for a rehearsal.
+if [ -w /dev/full ]; then
+  code=0
+  "$PROGRAM" patrol.tree hour.csv > /dev/full 2> err || code=$?
+  [ "$code" = 3 ]
+  grep -q 'the chart is incomplete' err
+fi
