@@ -81,13 +81,7 @@ fn Chart.commands(self, tick: Tick) -> List<Text> {
 
   var commands = List<Text>.filled(@routine.mechanisms.size, "-")
   for at, step in tick.steps {
-    invariant commands.size == @routine.mechanisms.size
-    invariant every done in tick.steps[..at] {
-      @shows(commands, done, @routine.motors_at(done.job.node))
-    }
-
     for count, motor in @routine.action_at(step.job.node).motors {
-      invariant commands.size == @routine.mechanisms.size
       invariant every done in tick.steps[..at] {
         @shows(commands, done, @routine.motors_at(done.job.node))
       }

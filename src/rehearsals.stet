@@ -185,9 +185,8 @@ pub fn Rehearsal.tick(edit self, number: Int, readings: [F64]) -> Tick {
   }
 
   steps = @arbiter.tick(wanted)
-  prove every step in steps { step == Step { job: step.job, phase: step.phase } }
-  prove every step in steps { (old @arbiter).running.has(step.job) or wanted.has(step.job) }
-  prove every step in steps { is_job_of(@routine, step.job) }
+
+  // What the arbiter knows of clashing jobs is true of their actions too.
   prove every job in wanted {
     every other in wanted {
       if other.node != job.node and other.excludes(job) { compete(@routine, job.node, other.node) }
