@@ -22,6 +22,11 @@ test "a spreadsheet's file, with other columns and another order" {
   expect script.last_tick() == 0 and script.readings_at(0) == [100.0, 1.0]
 }
 
+test "other columns are ignored even if they share a name" {
+  script = parse("tick,note,distance,note,bumper\n1,far,80,clear,0\n", declared)
+  expect script.readings_at(1) == [80.0, 0.0]
+}
+
 test "mistakes in the header" {
   expect mistake_in(each("", "distance,bumper\n1,1")) == "1: the header has no column named `tick`"
   expect mistake_in("tick,distance\n1,1") == "1: the header has no column named `bumper`"
