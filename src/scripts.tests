@@ -1,3 +1,7 @@
+import random
+import ./rehearsals
+import ./routines
+
 const declared: List<Sensor> = [
   Sensor { name: "distance", is_switch: false },
   Sensor { name: "bumper", is_switch: true },
@@ -25,6 +29,47 @@ test "a spreadsheet's file, with other columns and another order" {
 test "other columns are ignored even if they share a name" {
   script = parse("tick,note,distance,note,bumper\n1,far,80,clear,0\n", declared)
   expect script.readings_at(1) == [80.0, 0.0]
+}
+
+const other_titles: List<Text> = ["", "note", " note", "Tick", "distance2"]
+const other_cells: List<Text> = ["", "7", "true", "90°", "\"a, b\"", "\"two\nlines\""]
+
+test "each tick gets the latest readings, whatever other columns there are" (seed: u64) {
+  var rng = random.new(seed), titles: List<Text> = ["tick", "distance", "bumper"]
+  for _ in 0..rng.below(5) { titles.push(other_titles[rng.below(other_titles.size)]) }
+  rng.shuffle(edit titles)
+
+  var text = titles.join(","), expected = List<(Int, F64, F64)>(), distance = 0, bumper = 0
+  first = rng.below(5)
+  last = first + rng.below(20)
+  for tick in first..=last {
+    if tick == first or tick == last or rng.below(2) == 0 {
+      var cells = List<Text>()
+      for title in titles {
+        is_given = tick == first or rng.below(2) == 0
+        if title == "distance" and is_given { distance = rng.below(200) - 100 }
+        if title == "bumper" and is_given { bumper = rng.below(2) }
+        cells.push(match title {
+          "tick" => "{tick}"
+          "distance" => if is_given { "{distance}" } else { "" }
+          "bumper" => if is_given { "{bumper}" } else { "" }
+          else => other_cells[rng.below(other_cells.size)]
+        })
+      }
+
+      text.add("\n{cells.join(",")}")
+    }
+
+    expected.push((tick, F64(distance), F64(bumper)))
+  }
+
+  routine = routines.parse("sensor distance\nswitch bumper\naction idle\ntree\n do idle")
+  var seen = List<(Int, F64, F64)>()
+  _ = rehearsals.run(routine, parse(text, routine.sensors), tick => {
+    seen.push((tick.number, tick.readings[0], tick.readings[1]))
+  })
+
+  expect seen == expected
 }
 
 test "mistakes in the header" {
