@@ -49,6 +49,8 @@
   be named `tick`, `and`, `or` or `not`.
 - A switch's reading is true, false, 1 or 0, in any case. A tick is a whole number from 0 up. Every
   sensor needs a reading in the first row.
+- `tick` and each sensor have just one column, but ignored columns may share a name. A row needs a
+  cell for every column. One with only commas and spaces is skipped.
 - Lines and conditions may nest 500 levels deep, so that the stack can't overflow.
 - Both files have to be UTF-8. One that isn't counts as unreadable, so no line is given.
 - Only the first mistake that's found is reported.

@@ -27,15 +27,24 @@ pub fn parse(text: Str, sensors: [Sensor]) -> Script {
 }
 
 fn parse_rows(text: Str, sensors: [Sensor]) -> Script {
-  var reader = csv.named_reader(text, ',')
-  reader.rename_columns(name => name.trim())
-  tick_column = column_named("tick", reader)
-  columns = sensors.map(sensor => column_named(sensor.name, reader))
+  // `csv.named_reader` would refuse a repeated name even among the columns that are ignored.
+  var reader = csv.reader(text, ',')
+  _ = reader.next()  // In an empty file, the header has no names.
+  header = Header { line: reader.line, names: reader.row.map(name => "{name.trim()}") }
+  tick_column = header.column_named("tick")
+  columns = sensors.map(sensor => header.column_named(sensor.name))
 
   var rows = List<Row>()
   while reader.next() {
     // A spreadsheet saves an empty row as a line of commas.
     if reader.row.all(cell => cell.is_blank()) { continue }
+    if reader.row.size != header.names.size {
+      fail Mistake {
+        line: reader.line,
+        message: "a row has a different number of cells than the header",
+      }
+    }
+
     tick = parse_tick(reader.row[tick_column].trim(), rows.last()?.tick, reader.line)
     var readings = List<F64>()
     for at, sensor in sensors {
@@ -53,9 +62,15 @@ fn parse_rows(text: Str, sensors: [Sensor]) -> Script {
   Script { rows }
 }
 
-fn column_named(name: Str, reader: csv.Reader) -> Size {
-  reader.names.find_where(column => column == name)
-    else fail Mistake { line: reader.line, message: "the header has no column named `{name}`" }
+type Header { line: Int, names: List<Text> }
+
+fn Header.column_named(self, name: Str) -> Size {
+  if @names.count(column => column == name) > 1 {
+    fail Mistake { line: @line, message: "the header has more than one column named `{name}`" }
+  }
+
+  @names.find_where(column => column == name)
+    else fail Mistake { line: @line, message: "the header has no column named `{name}`" }
 }
 
 fn parse_tick(cell: Str, earlier: Int?, line: Int) -> Int {

@@ -76,7 +76,9 @@ test "mistakes in the header" {
   expect mistake_in(each("", "distance,bumper\n1,1")) == "1: the header has no column named `tick`"
   expect mistake_in("tick,distance\n1,1") == "1: the header has no column named `bumper`"
   expect mistake_in("tick,distance,bumper\n") == "1: there are no readings under the header"
-  expect mistake_in("tick,distance,bumper, bumper\n1,1,1,1").starts_with("1: ")
+  twice = each("tick", "distance", "bumper")
+  expect mistake_in("tick,distance,bumper, {twice}\n1,1,1,1")
+    == "1: the header has more than one column named `{twice}`"
 }
 
 fn mistake_in_rows(rows: Str) -> Text { mistake_in("tick,distance,bumper\n{rows}") }
@@ -90,5 +92,10 @@ test "mistakes in a row" {
   tick = each("-1", "0.5", "", "99999999999999999999")
   expect mistake_in_rows("{tick},5,0")
     == "2: a tick is a whole number from 0 up, but found `{tick}`"
-  expect mistake_in_rows("1,5,0\n2,5").starts_with("3: ")
+}
+
+test "a row needs a cell for each column, unless it's blank" {
+  expect mistake_in_rows("1,5,0\n{each("2,5", "2,5,0,", "2,5,5,0")}")
+    == "3: a row has a different number of cells than the header"
+  expect parse("tick,distance,bumper\n1,5,0\n{each("  ", ",")}\n2,,", declared).last_tick() == 2
 }
