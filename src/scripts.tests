@@ -81,6 +81,10 @@ test "mistakes in the header" {
     == "1: the header has more than one column named `{twice}`"
 }
 
+test "a header with no readings is reported at its own line" {
+  expect mistake_in("\n\ntick,distance,bumper\n") == "3: there are no readings under the header"
+}
+
 fn mistake_in_rows(rows: Str) -> Text { mistake_in("tick,distance,bumper\n{rows}") }
 
 test "mistakes in a row" {
