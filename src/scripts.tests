@@ -103,3 +103,11 @@ test "a row needs a cell for each column, unless it's blank" {
     == "3: a row has a different number of cells than the header"
   expect parse("tick,distance,bumper\n1,5,0\n{each("  ", ",")}\n2,,", declared).last_tick() == 2
 }
+
+test "blank lines above the header move every mistake down with it" {
+  header = each("tick,distance,bumper", "tick,distance", "tick,tick", "tick,\"distance")
+  rows = each("", ",,", "1,,0", "1,x,0", "1,5,2", "x,5,0", "1,5", "1,5\",0", "1,5,0\n1,5,0")
+  (line, some(message)) = mistake_in("{header}\n{rows}").cut(':') else panic("there's a mistake")
+  expect mistake_in("\n\r\n{header}\n{rows}")
+    == "{(line.to_int() else panic("a line")) + 2}:{message}"
+}
