@@ -56,7 +56,7 @@ fn parse_rows(text: Str, sensors: [Sensor]) -> Script {
   }
 
   if rows.is_empty() {
-    fail Mistake { line: 1, message: "there are no readings under the header" }
+    fail Mistake { line: header.line, message: "there are no readings under the header" }
   }
 
   Script { rows }
