@@ -12,6 +12,13 @@ test "comments, blank lines and a Windows editor's marks are skipped" {
   expect shape(outline("\u{feff}# top\r\na # why\r\n\r\n      # aside\r\n  b\r\n")) == "2a(5b())"
 }
 
+test "a comment can't hide the line after a lone CR" {
+  expect outline("sequence\n  # only if it's safe\r  if clear\n  do drive") fails Mistake {
+    line: 2,
+    ..,
+  }
+}
+
 test "a line has to line up with one above it" {
   expect outline("  a") fails Mistake { line: 1, .. }
   expect outline("a\n    b\n  c") fails Mistake { line: 3, .. }
