@@ -19,6 +19,38 @@ test "a comment can't hide the line after a lone CR" {
   }
 }
 
+table LineEnd | text: Str {
+  lf          | "\n"
+  cr_lf       | "\r\n"
+  cr_cr_lf    | "\r\r\n"
+  cr          | "\r"
+}
+
+data DrawnLine { has_code: Bool, has_comment: Bool, end: LineEnd }
+
+test "every line of code is kept, or the file is refused at its first lone CR" (
+  lines: List<DrawnLine>,
+) {
+  var text = "", kept = ""
+  for at, line in lines {
+    if line.has_code {
+      text.add("a")
+      kept.add("{at + 1}a()")
+    }
+
+    if line.has_comment or not line.has_code { text.add(" # why") }
+    text.add(line.end.text)
+  }
+
+  text.add("z")
+  if lines.find_where(line => line.end == :cr) is some(at) {
+    found = shape(outline(text)) catch e { "refused at {e.line}" }
+    expect found == "refused at {at + 1}"
+  } else {
+    expect shape(outline(text)) == "{kept}{lines.size + 1}z()"
+  }
+}
+
 test "a line has to line up with one above it" {
   expect outline("  a") fails Mistake { line: 1, .. }
   expect outline("a\n    b\n  c") fails Mistake { line: 3, .. }
