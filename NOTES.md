@@ -53,4 +53,5 @@
   cell for every column. One with only commas and spaces is skipped.
 - Lines and conditions may nest 500 levels deep, so that the stack can't overflow.
 - Both files have to be UTF-8. One that isn't counts as unreadable, so no line is given.
+- Lines end with LF or CR LF. A lone CR between two lines is a mistake in either file.
 - Only the first mistake that's found is reported.

@@ -17,6 +17,11 @@ type Line { number: Int, indent: Str, text: Str }
 pub fn outline(text: Str) -> List<Block> {
   var lines = List<Line>()
   for index, whole in text.lines() {
+    // Editors differ on whether a lone CR ends a line, and so on whether it ends a comment.
+    if whole.trim_end().has('\r') {
+      fail Mistake { line: index + 1, message: "a CR isn't followed by an LF" }
+    }
+
     code = whole.cut('#').0.trim_end()
     if code.is_empty() { continue }
     words = code.trim_start()
