@@ -76,11 +76,13 @@ test "a missing file or argument exits with 2" with scenarios {
   })
 }
 
-test "a file that isn't UTF-8 can't be read" with scenarios {
+test "text that isn't UTF-8 is a mistake at its line" with scenarios {
   with_files("do cruise", "1,0,0,0", () => {
     scenarios.write_file("a.csv", concat(["tick,x,y,z,note\n1,0,0,0,90", [0xb0]]))
-    expect run_command("a.tree a.csv")
-      == CommandResult { exit_code: 2, stderr: "rehearse: a.csv: it isn't UTF-8 text\n" }
+    expect run_command("a.tree a.csv") == CommandResult {
+      exit_code: 1,
+      stderr: "rehearse: a.csv:2: this line isn't UTF-8 text: save the file as UTF-8\n",
+    }
   })
 }
 
