@@ -170,3 +170,31 @@ test "a damaged file is rehearsed, or refused at one of its lines" (
     expect 1 <= e.line <= max(damaged.lines().size, 1)
   }
 }
+
+// Unlike the test above, this gives the damaged bytes to the program just as they are.
+test "whatever byte a file has, it's rehearsed or else refused with a line and no chart" (
+  is_routine: Bool,
+  position: u16,
+  new_byte: u8,
+) with scenarios {
+  name = if is_routine { "a.tree" } else { "a.csv" }
+  var bytes = copy if is_routine { example_routine } else { example_readings }
+  at = Int(position) % bytes.size
+  bytes[at] = new_byte
+  files = [("a.tree", example_routine), ("a.csv", example_readings)]
+  scenarios.run(main, autostart: false, files: files, () => {
+    scenarios.write_file(name, bytes)
+    ran = run_command("a.tree a.csv")
+    if bytes.utf8() is none {
+      line = bytes[..at].count(byte => byte == '\n') + 1
+      expect ran.stderr.starts_with("rehearse: {name}:{line}: ")
+    }
+
+    if ran.stderr == "" {
+      expect ran.exit_code == 0 and ran.stdout.starts_with("tick ")
+    } else {
+      expect ran.exit_code == 1 and ran.stdout == ""
+      expect (ran.stderr.split(':').get(2) else "").to_int() is not none
+    }
+  })
+}
