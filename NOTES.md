@@ -52,6 +52,6 @@
 - `tick` and each sensor have just one column, but ignored columns may share a name. A row needs a
   cell for every column. One with only commas and spaces is skipped.
 - Lines and conditions may nest 500 levels deep, so that the stack can't overflow.
-- Both files have to be UTF-8. One that isn't counts as unreadable, so no line is given.
+- Both files have to be UTF-8, even in comments and ignored columns. A line that isn't is a mistake.
 - Lines end with LF or CR LF. A lone CR between two lines is a mistake in either file.
 - Only the first mistake that's found is reported.

@@ -24,11 +24,9 @@ Options is cli.Cli { routine as "ROUTINE", readings as "READINGS" }
 data Failure { exit_code: u8, message: Text }
 
 fn load<T: Owned>(file: cli.File, parse: fn(Str) -> T fails Mistake) -> T {
-  text = io.read_text(file.path()) catch e {
-    fail Failure { exit_code: 2, message: "{e.unquoted()}" }
-  }
+  bytes = io.read(file.path()) catch e { fail Failure { exit_code: 2, message: "{e.unquoted()}" } }
 
-  parse(text) catch e {
+  parse(source.decode(bytes)) catch e {
     fail Failure { exit_code: 1, message: "{file.text()}:{e.line}: {e.message}" }
   }
 }

@@ -5,6 +5,13 @@ import scan
 // Something wrong in a file that a student wrote.
 pub data Mistake { line: Int, message: Text }
 
+pub fn decode(bytes: [u8]) -> Str {
+  if bytes.utf8() is some(text) { return text }
+  index = bytes.split('\n').list().find_where(line => line.utf8() is none)
+    else panic("lines of UTF-8 make a text of UTF-8")
+  fail Mistake { line: index + 1, message: "this line isn't UTF-8 text: save the file as UTF-8" }
+}
+
 // A line without its comment, and the lines that are indented under it.
 pub data Block { line: Int, text: Text, children: List<Block> = [] }
 
