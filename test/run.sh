@@ -69,3 +69,8 @@ if [ -w /dev/full ]; then
   [ "$code" = 3 ]
   grep -q 'the chart is incomplete' err
 fi
+
+# Nor is one whose reader has gone, though that needs no message.
+{ code=0; "$PROGRAM" patrol.tree hour.csv 2> err || code=$?; echo "$code" > code; } | head -n 1 > out
+[ "$(cat code)" = 141 ]
+[ ! -s err ]
