@@ -30,6 +30,8 @@
   Nor has one that was only waiting.
 - Ticks spent waiting don't count toward `takes` or `timeout`. An interrupted action counts from 0
   when it starts again.
+- If a parallel branch takes an action's mechanism, only that action starts over. The sequence that
+  it's in is still running, and doesn't repeat its earlier actions.
 - An action that's outranked for one mechanism holds none, so a lower one may use the others.
 - A choice that lasts only for the tick of another's stop step is called off, and never starts. To
   react to a reading that lasts one tick, use `sequence remember`.

@@ -82,6 +82,15 @@ test "parallel branches take a mechanism in the order that they're written" {
     == "+lift +cruise, lift cruise, -lift -cruise, +dodge, dodge, -dodge, +cruise = running"
 }
 
+test "a plain sequence doesn't start over when a parallel branch takes its mechanism" {
+  expect history(
+    "- - - - - - - -",
+    "parallel\n sequence\n  do pause\n  do dodge\n sequence\n  do lift\n  do cruise",
+  )
+    == "+pause +lift, pause lift, -lift pause +cruise, -pause -cruise, +dodge, dodge, -dodge, "
+      + "+cruise = running"
+}
+
 test "waiting doesn't count toward a timeout" {
   expect history("- - - - - -", "parallel\n do dodge\n do climb")
     == "+dodge, dodge, -dodge, +climb, climb, -climb = failed"
