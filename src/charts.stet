@@ -69,7 +69,8 @@ fn Chart.commands(self, tick: Tick) -> List<Text> {
   proved require rehearsals.share_no_mechanism(@routine, tick.steps)
   claim result.size == @routine.mechanisms.size
 
-  // Every command of every step is shown under its mechanism, so none hides another.
+  // Each step has the cell of each of its mechanisms, so none hides another. What `command` writes
+  // there is only tested.
   claim every step in tick.steps { @shows(result, step, @routine.motors_at(step.job.node)) }
 
   // Nothing else is shown.
