@@ -5,13 +5,25 @@
   spec's rules to the letter. So a replacement that needs the same mechanism starts one tick after
   the stop step, and one that needs other mechanisms starts in the same tick, after it.
 - **Does a remembered place outlast an interruption?** Taken as yes. The sequence keeps its place
-  until it succeeds or fails itself.
+  until it succeeds or fails itself. So one that a `parallel any` cuts short, as a time limit does,
+  resumes halfway even in the next round of a `repeat`. It could forget its place there instead.
+- **Does a remembering sequence keep what was done inside its current step?** Taken as no. If that
+  step is a parallel or a plain sequence, all of it starts over after an interruption, even if its
+  last action was done on that very tick. So a shot can be fired twice. It could keep the results of
+  those actions instead.
 - **Does a plain sequence repeat its earlier actions when it rechecks?** Taken as no, since the spec
   names only conditions.
 - **Does an action that ends by itself run its stop step?** Taken as yes, so that no motor is left
   running.
 - **What if parallel branches need the same mechanism?** Taken as a matter of priority, and not as
   a mistake in the routine: the branch that's written first gets it.
+- **Is `sequence: remember` a mistake?** Taken as no: it's a plain sequence with the label
+  `remember`, and `parallel: any` is likewise a plain parallel. Both could be refused instead.
+- **How far apart may two rows' ticks be?** Taken as any distance. Every tick between them is run,
+  so a gap of a billion takes minutes, and `--changes` prints nothing meanwhile. There could be a
+  limit.
+- **Should a comment or an ignored column have to be UTF-8?** Taken as yes, so a degree sign that a
+  spreadsheet saved in another encoding is a mistake. Such bytes could be passed over instead.
 
 ## Rules that must always hold
 1. Two actions never control the same mechanism in one tick.
@@ -37,7 +49,7 @@
   react to a reading that lasts one tick, use `sequence remember`.
 - An action that ends on the tick that the tree leaves it is done or failed, and not interrupted. If
   it's done and is itself a step of a remembering sequence, that resumes at the next step. Any other
-  step that was left starts over.
+  step that was left starts over, apart from the remembering sequences in it that were under way.
 - A remembering sequence that succeeded stays done for as long as each tick reaches it. One that
   failed doesn't do its earlier actions again, but rechecks its earlier steps that have no actions,
   and goes back to one that fails. Either forgets its place once it's left or started over.
