@@ -93,16 +93,21 @@ pub type Model {
   line: Int,
   name: Text,
   children: List<Model> = [],
-  last: Answer? = none,   // none if the last tick didn't reach it
-  shown: Answer? = none,  // the same, but kept when `repeat` starts it over
+  shown: Answer? = none,  // none if the last tick didn't reach it
+  last: Answer? = none,   // the same, unless `repeat` starts it over, or it's work that's kept
   is_new_result: Bool = false,
   ran: Int = 0,
   place: Int = 0,
+  is_paused: Bool = false,  // a remembering sequence that the tree left while it was running
 }
 
+// A mission is a remembering sequence that's often left, and whose steps are often parallels. Few
+// trees of any shape have one.
+pub type Shape = any_shape | mission
+
 // Makes a random tree, and adds its lines to `lines`.
-pub fn grow(robot: Robot, edit rng: random.Rng, edit lines: List<Text>) -> Model {
-  var top = grow_branch(robot, edit rng, edit lines, 0)
+pub fn grow(robot: Robot, shape: Shape, edit rng: random.Rng, edit lines: List<Text>) -> Model {
+  var top = grow_branch(robot, shape, edit rng, edit lines, 0)
   top.for_each_deed((edit node, deed) => {
     if lines.count(line => line.trim() == "do {deed.name}") > 1 { node.name += "@{node.line}" }
   })
@@ -110,8 +115,8 @@ pub fn grow(robot: Robot, edit rng: random.Rng, edit lines: List<Text>) -> Model
   top
 }
 
-fn grow_branch(robot: Robot, edit rng: random.Rng, edit lines: List<Text>, depth: Size) -> Model {
-  role: Role = if depth == 0 and rng.below(2) == 0 {
+fn any_role(robot: Robot, edit rng: random.Rng, depth: Size) -> Role {
+  if depth == 0 and rng.below(2) == 0 {
     :branch(:again)
   } else if rng.below(5) >= depth and depth < 4 {
     :branch(Branch.all[rng.below(6)])
@@ -119,6 +124,32 @@ fn grow_branch(robot: Robot, edit rng: random.Rng, edit lines: List<Text>, depth
     :check(switches[rng.below(3)], rng.below(2) == 0)
   } else {
     :deed(robot.deeds[rng.below(6)])
+  }
+}
+
+fn mission_role(robot: Robot, edit rng: random.Rng, depth: Size) -> Role {
+  check: Role = :check(switches[rng.below(3)], rng.below(2) == 0)
+  tops: List<Branch> = [:plain, :fallback, :both, :race]
+  steps: List<Branch> = [:both, :both, :both, :race, :plain, :marked, :fallback]
+  match depth {
+    0 => :branch(:again)
+    1 => :branch(tops[rng.below(tops.size)])
+    2 => if rng.below(2) == 0 { check } else { :branch(:marked) }
+    3..=5 if rng.below(6) >= depth - 1 => :branch(steps[rng.below(steps.size)])
+    else => if rng.below(6) == 0 { check } else { :deed(robot.deeds[rng.below(6)]) }
+  }
+}
+
+fn grow_branch(
+  robot: Robot,
+  shape: Shape,
+  edit rng: random.Rng,
+  edit lines: List<Text>,
+  depth: Size,
+) -> Model {
+  role = match shape {
+    :any_shape => any_role(robot, edit rng, depth)
+    :mission => mission_role(robot, edit rng, depth)
   }
 
   lines.push(
@@ -138,7 +169,7 @@ fn grow_branch(robot: Robot, edit rng: random.Rng, edit lines: List<Text>, depth
   var model = Model { role, line, name }
   if role is :branch(branch) {
     for _ in 0..(if branch == :again { 1 } else { 2 + rng.below(2) }) {
-      model.children.push(grow_branch(robot, edit rng, edit lines, depth + 1))
+      model.children.push(grow_branch(robot, shape, edit rng, edit lines, depth + 1))
     }
   }
 
@@ -148,20 +179,80 @@ fn grow_branch(robot: Robot, edit rng: random.Rng, edit lines: List<Text>, depth
 fn Model.acts(self) -> Bool { @role is :deed(_) or @children.any(child => child.acts()) }
 
 fn Model.leave(edit self, on: Str) {
-  if @last is some(:yes | :no) {
-    @place = 0
-  } else if @children.get(@place) is some(step) and step.role is :deed(deed) and step.ran > 0 {
-    if deed.answer(step.ran, on) == :yes { @place += 1 }
+  if @is_paused { return }
+  if @last is some(:yes | :no) { @place = 0 }
+  @is_paused = @role is :branch(:marked) and @last == :busy
+  @last = none
+  @hide()
+  if not @is_paused {
+    for edit child in @children { child.leave(on) }
+    return
   }
 
-  @last = none
+  @children[@place].count_endings(on)
+  is_finished = @children[@place].last == :yes
+  for at, edit child in @children {
+    if at == @place and not is_finished { child.hold(on) } else { child.leave(on) }
+  }
+
+  if is_finished { @place += 1 }
+}
+
+fn Model.hide(edit self) {
   @shown = none
   @is_new_result = false
-  for edit child in @children { child.leave(on) }
+}
+
+// Whether a running line has succeeded by the actions that are done on this tick, and no checks.
+fn Model.is_done(self, on: Str) -> Bool {
+  if @last != :busy { return @last == :yes }
+  match @role {
+    :deed(deed) => @ran > 0 and deed.answer(@ran, on) == :yes
+    :branch(:plain | :marked) => @place == @children.size - 1 and @children[@place].is_done(on)
+    :branch(:fallback) => @children[@place].is_done(on)
+    :branch(:both) => @children.all(child => child.is_done(on))
+    :branch(:race) => @children.any(child => child.is_done(on))
+    :branch(:again) | :check(_, _) => false
+  }
+}
+
+// Gives this tick's results to a line that's done, and to what ends under it.
+fn Model.count_endings(edit self, on: Str) {
+  if @last != :busy { return }
+  if @is_done(on) {
+    for edit child in @children { child.count_endings(on) }
+    @last = :yes
+    @place = @children.size
+  } else if @role is :deed(deed) and @ran > 0 {
+    @last = deed.answer(@ran, on)
+  }
+}
+
+// Leaves a line of a paused sequence's step, but for the work that it has finished.
+fn Model.hold(edit self, on: Str) {
+  @count_endings(on)
+  if @last == :yes {
+    @freeze(on)
+  } else if @last == :busy and @role is :branch(:both | :race) {
+    @last = none
+    @hide()
+    for edit child in @children { child.hold(on) }
+  } else {
+    @leave(on)
+  }
+}
+
+// Keeps a line that has ended just as it is, as if the tree were still reaching it.
+fn Model.freeze(edit self, on: Str) {
+  @hide()
+  for edit child in @children {
+    if child.last is some(:yes | :no) { child.freeze(on) } else { child.leave(on) }
+  }
 }
 
 // Forgets what has finished, so that the branch starts over.
 fn Model.forget(edit self) {
+  if @is_paused { return }
   if @last is some(:yes | :no) { @place = 0 }
   @last = none
   for edit child in @children { child.forget() }
@@ -182,6 +273,7 @@ fn Model.ask(edit self, on: Str) -> Answer {
     }
   }
 
+  @is_paused = false
   @is_new_result = answer != :busy and @last != answer
   @last = answer
   @shown = answer

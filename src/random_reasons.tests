@@ -151,7 +151,7 @@ fn read_back(line: Str) -> Sentence {
 }
 
 test "each event is told once, with a reason that's true" (seed: u64) {
-  trial = random_routines.trial_of(seed)
+  trial = random_routines.trial_of(seed, each(model.Shape.all))
   var narrator = Narrator.new(trial.routine), last_obstacles = Map<Text, Text>()
   for at, tick in trial.ticks {
     view = View { trial, at }

@@ -1,7 +1,7 @@
 // Rehearses random robots and trees against random readings.
 import random
 import ./fixtures
-import ./model { Frame, Robot }
+import ./model { Frame, Robot, Shape }
 import ./reasons { Narrator }
 import ./rehearsals { Tick }
 import ./routines { Routine }
@@ -16,10 +16,10 @@ pub data Trial {
 }
 
 // Each switch flips now and then, so that actions have time to finish.
-pub fn trial_of(seed: u64) -> Trial {
+pub fn trial_of(seed: u64, shape: Shape = :any_shape) -> Trial {
   var rng = random.new(seed), lines = List<Text>(), switches = List<Text>(), on = "-"
   robot = model.build_robot(edit rng)
-  var plain = model.grow(robot, edit rng, edit lines)
+  var plain = model.grow(robot, shape, edit rng, edit lines)
   for _ in 0..40 {
     for switch in model.switches {
       if rng.below(5) == 0 {
@@ -38,7 +38,7 @@ pub fn trial_of(seed: u64) -> Trial {
 }
 
 test "every tick matches the plain model" (seed: u64) {
-  Trial { routine, ticks, frames, .. } = trial_of(seed)
+  Trial { routine, ticks, frames, .. } = trial_of(seed, each(Shape.all))
   for at, tick in ticks {
     steps = frames[at].acts.filter_map(act => "{try act.step} {act.line}")
     found = tick.steps.map(step => "{step.phase.name} {routine.nodes[step.job.node].line}")
@@ -50,7 +50,7 @@ test "every tick matches the plain model" (seed: u64) {
 test "each start has one stop, no mechanism is shared, and the end leaves nothing running" (
   seed: u64,
 ) {
-  trial = trial_of(seed)
+  trial = trial_of(seed, each(Shape.all))
   var active = Set<Size>()
   for tick in trial.ticks {
     var used = List<Size>()
@@ -70,7 +70,7 @@ test "each start has one stop, no mechanism is shared, and the end leaves nothin
 }
 
 test "each start and each stop is given one reason, and no reason is blank" (seed: u64) {
-  trial = trial_of(seed)
+  trial = trial_of(seed, each(Shape.all))
   var narrator = Narrator.new(trial.routine)
   for tick in trial.ticks {
     lines = narrator.explain(tick)
@@ -84,6 +84,45 @@ test "each start and each stop is given one reason, and no reason is blank" (see
         == (if phase == :stop { 1 } else { 0 })
       is_held_up = tick.statuses.get(id) == :running and phase is none | some(:stop)
       expect (tick.wait_of(id) is not none) == is_held_up
+    }
+  }
+}
+
+// Returns a branch that has to do each of its actions, and has no plain sequence to start over.
+fn chores(edit rng: random.Rng, depth: Size) -> Text {
+  indent = " ".repeat(depth)
+  if rng.below(7) < depth {
+    return "{indent}do {["dodge", "lift", "pause"][rng.below(3)]}\n"
+  }
+
+  kind = ["parallel", "parallel", "sequence remember"][rng.below(3)]
+  var text = "{indent}{kind}\n"
+  for _ in 0..=rng.below(3) { text.add(chores(edit rng, depth + 1)) }
+  text
+}
+
+test "however a remembering sequence is left, each round does each of its actions just once" (
+  seed: u64,
+) {
+  var rng = random.new(seed)
+  (top, guard) =
+    each(("fallback", "x"), ("parallel any", "x"), ("sequence", "not x"), ("parallel", "not x"))
+  steps = chores(edit rng, 3) + chores(edit rng, 3)
+  routine = fixtures.routine_of("repeat\n {top}\n  if {guard}\n  sequence remember\n{steps}")
+  mission = 3
+  actions = routine.nodes.count(node => node.kind is :action(_))
+  script = List.filled_by(150, _ => if rng.below(5) == 0 { "x" } else { "-" }).join(" ")
+
+  var done = List<Size>()
+  for tick in fixtures.ticks_of(routine, script) {
+    for id, _ in tick.endings {
+      expect not done.has(id)
+      done.push(id)
+    }
+
+    if tick.statuses.get(mission) == :succeeded {
+      expect done.size == actions
+      done.clear()
     }
   }
 }

@@ -1,4 +1,5 @@
 import ./fixtures
+import ./model { Shape }
 import ./random_routines
 
 // Returns the marks of each line of the tree, for ticks that fit on one page.
@@ -31,7 +32,7 @@ test "an action that a parallel branch interrupts is marked ! once, and then ~" 
 }
 
 test "every mark is the plain model's" (seed: u64) {
-  trial = random_routines.trial_of(seed)
+  trial = random_routines.trial_of(seed, each(Shape.all))
   expected = List.filled_by(
     trial.routine.nodes.size,
     id => trial.frames.map(frame => "{frame.marks[id..id + 1]}").join(""),
