@@ -7,10 +7,6 @@
 - **Does a remembered place outlast an interruption?** Taken as yes. The sequence keeps its place
   until it succeeds or fails itself. So one that a `parallel any` cuts short, as a time limit does,
   resumes halfway even in the next round of a `repeat`. It could forget its place there instead.
-- **Does a remembering sequence keep what was done inside its current step?** Taken as no. If that
-  step is a parallel or a plain sequence, all of it starts over after an interruption, even if its
-  last action was done on that very tick. So a shot can be fired twice. It could keep the results of
-  those actions instead.
 - **Does a plain sequence repeat its earlier actions when it rechecks?** Taken as no, since the spec
   names only conditions.
 - **Does an action that ends by itself run its stop step?** Taken as yes, so that no motor is left
@@ -33,6 +29,8 @@
 5. A lower priority never keeps a mechanism from a higher one, beyond the tick of its stop step.
 6. No action starts or stops without the chart saying why.
 7. A mistake in a routine or its readings is reported with its line, and nothing is rehearsed.
+8. A remembering sequence that resumes doesn't do a finished step again, or a finished branch of the
+   parallel that it was on.
 
 ## Other rules
 - An action's endings are checked at the start of a tick. So one that `takes 2` runs on two ticks,
@@ -48,8 +46,18 @@
 - A choice that lasts only for the tick of another's stop step is called off, and never starts. To
   react to a reading that lasts one tick, use `sequence remember`.
 - An action that ends on the tick that the tree leaves it is done or failed, and not interrupted. If
-  it's done and is itself a step of a remembering sequence, that resumes at the next step. Any other
-  step that was left starts over, apart from the remembering sequences in it that were under way.
+  it's done, each branch above it that then has nothing more to do or check has succeeded too. If
+  that's a whole step of a remembering sequence, the sequence resumes at the next step.
+- If the tree leaves a remembering sequence at a parallel of either kind, each branch that has
+  succeeded is kept, as if the tree had never left it: on resuming, its conditions are rechecked and
+  its actions keep their results. The same goes for a running parallel that's directly a branch of
+  that one, at any depth, even if one of its actions fails on the tick of the interruption.
+- The rest of the step starts over: an interrupted action, a branch that failed, and a plain
+  sequence or fallback that was partway, with any parallel inside it. A remembering sequence in
+  there that was under way resumes, by these same rules.
+- Kept work outlasts any number of interruptions. It's forgotten once the sequence is past that
+  step, or has ended and is left or started over. So the next round of a `repeat` does it afresh.
+- A kept result adds no line to the chart, and isn't named in a reason, since it isn't new.
 - A remembering sequence that succeeded stays done for as long as each tick reaches it. One that
   failed doesn't do its earlier actions again, but rechecks its earlier steps that have no actions,
   and goes back to one that fails. Either forgets its place once it's left or started over.

@@ -176,5 +176,6 @@ fn Scene.causes(self, id: NodeId) -> List<Text> {
     return [condition.explain(@routine.sensors, @tick.readings)]
   }
 
+  if @tick.memory.kept.has(id) { return [] }
   ["{@name(id)} {if status == :succeeded { "is done" } else { "has failed" }}"]
 }

@@ -95,3 +95,26 @@ test "a sequence that was interrupted at its first step isn't said to resume" {
   tree = "fallback\n sequence\n  if x\n  do pause\n sequence remember\n  do lift\n  do cruise"
   expect last_reasons("- x -", tree)[1] == "lift starts: `x` is false"
 }
+
+const shooting_on_the_move: Str = """
+  repeat: match
+    sequence: top
+      if not x
+      sequence remember
+        parallel
+          do reach
+          do dodge
+        do cruise
+  """
+
+test "a kept result adds no line, even if the action's ending still holds" {
+  expect last_reasons("- xy y", shooting_on_the_move)
+    == ["dodge starts: match starts over; `not x` is true (x = false)"]
+}
+
+test "nor is it given as a cause, since it isn't new" {
+  expect last_reasons("- - x y", shooting_on_the_move) == [
+    "reach is done without starting: `y` is true",
+    "cruise starts: match starts over; `not x` is true (x = false); reach is done",
+  ]
+}

@@ -1,5 +1,6 @@
 // Runs a routine tick by tick: the walk says which actions are wanted, and the arbiter which run.
 import ./arbiter { Arbiter, Job, Phase, Step, Wait }
+import ./interruptions { Interruption }
 import ./routines { NodeId, Routine }
 import ./scripts { Script }
 import ./walks { Endings, Memory, Status, Statuses, Walk }
@@ -135,16 +136,11 @@ pub fn Rehearsal.tick(edit self, number: Int, readings: [F64]) -> Tick {
     walks.stores_place(@routine, result.statuses, id, @memory.place_of(id))
   }
 
-  // An interruption keeps the place, unless the action there is done on that very tick.
+  // An interruption keeps the place, unless the step there is finished on that very tick.
   claim every id: NodeId {
     if not result.statuses.has(id) {
-      walks.keeps_place(
-        @routine,
-        result.endings,
-        id,
-        result.memory.place_of(id),
-        @memory.places.get(id),
-      )
+      Interruption.new(@routine, result.memory, result.statuses, result.endings)
+        .keeps_place(id, @memory.places.get(id), @memory.kept.has(id))
     }
   }
 

@@ -160,3 +160,54 @@ test "a remembering sequence that failed lets a fallback go on, until it's calle
       """,
   ) == "+lift, lift, -lift +cruise, cruise, cruise, cruise, -cruise +lift = running"
 }
+
+// Returns the history of a remembering sequence with these steps, which is left while x is on.
+fn mission(script: Str, steps: Str) -> Text {
+  lines = steps.lines().map(line => "\n   {line}").join("")
+  history(script, "repeat\n fallback\n  if x\n  sequence remember{lines}")
+}
+
+test "a finished branch outlasts many interruptions, and is done afresh in the next round" {
+  expect mission("- - x - x x - - - - -", "parallel\n do lift\n do pause")
+    == "+lift +pause, lift pause, -lift -pause, +pause, -pause, , +pause, pause, pause, -pause, "
+      + "+lift +pause = running"
+}
+
+test "a running parallel that's a branch of the step keeps its finished branches too" {
+  expect mission("- - - x -", "parallel any\n parallel\n  parallel\n   do lift\n   do cruise")
+    == "+lift +cruise, lift cruise, -lift cruise, -cruise, +cruise = running"
+}
+
+test "a sequence or fallback that was partway starts over, with any parallel inside it" {
+  step = "{each("sequence", "fallback")}\n parallel\n  do lift\n  do cruise"
+  expect mission("- - - x -", step)
+    == "+lift +cruise, lift cruise, -lift cruise, -cruise, +lift +cruise = running"
+}
+
+test "a branch that failed starts over" {
+  expect mission("- z x -", "parallel any\n do reach\n do cruise")
+    == "+reach +cruise, -reach cruise, -cruise, +reach +cruise = running"
+}
+
+test "an action that fails on the tick of the interruption doesn't undo the branches beside it" {
+  expect mission("- - xz -", "parallel\n parallel\n  do dodge\n  do reach")
+    == "+dodge +reach, dodge reach, -dodge -reach, +reach = running"
+}
+
+test "a step that's finished on the tick of the interruption is passed, whatever its kind" {
+  kind = each("sequence", "sequence remember", "fallback", "parallel", "parallel any")
+  expect mission("- - x - - - -", "{kind}\n do lift\ndo dodge")
+    == "+lift, lift, -lift, +dodge, dodge, -dodge, +lift = running"
+}
+
+test "a step that still has a condition to check isn't finished" {
+  expect mission("- - x -", "sequence\n do lift\n if not y\ndo dodge")
+    == "+lift, lift, -lift, +lift = running"
+}
+
+test "a remembering sequence that a parallel cut short keeps its finished work" {
+  expect history(
+    "x x x - x",
+    "repeat\n parallel\n  sequence remember\n   parallel\n    do lift\n    do cruise\n  if x",
+  ) == "+lift +cruise, lift cruise, -lift cruise, -cruise, +cruise = running"
+}

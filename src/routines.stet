@@ -38,6 +38,9 @@ pub type Routine {
 
   // The nodes form a tree, so a walk reaches each at most once.
   claim are_linked(@nodes)
+  claim every id, node in @nodes {
+    if node.parent is some(parent) { parent < id }
+  }
 
 // Whether each node's children come after it, in order, and name it as their parent.
 pub spec fn are_linked(nodes: [Node]) -> Bool {
@@ -154,6 +157,7 @@ fn expect_children(block: Block) {
 }
 
 fn Routine.add_node(edit self, block: Block, parent: NodeId?) -> NodeId {
+  proved require if parent is some(above) { above < @nodes.size }
   claim if succeeds {
     result == old @nodes.size and result < @nodes.size and @nodes[result].parent == parent
   }

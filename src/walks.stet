@@ -3,6 +3,7 @@
 part proofs/walks
 
 import ./actions { Ending }
+import ./interruptions { Interruption, Kept }
 import ./routines { NodeId, Routine }
 
 pub type Status = running | succeeded | failed
@@ -26,6 +27,9 @@ pub data Memory {
 
   // A remembering sequence that isn't here starts at its first step.
   places: Map<NodeId, Place> = Map(),
+
+  // The finished work of the remembering sequences that the tree has left.
+  kept: Map<NodeId, Kept> = Map(),
 }
 
 pub data Walk { routine: read Routine, memory: read Memory, readings: [F64] }
@@ -129,7 +133,7 @@ fn Walk.action_status(self, id: NodeId) -> Status {
 }
 
 fn Walk.kept_result(self, id: NodeId) -> Status? {
-  status = try @memory.statuses.get(id)
+  status = @memory.statuses.get(id) else return @memory.kept.get(id)?.status
   if status == :running { none } else { status }
 }
 
@@ -256,23 +260,7 @@ pub spec fn stores_place(routine: Routine, statuses: Statuses, id: NodeId, place
   }
 }
 
-// Whether a sequence that isn't reached keeps its place. It moves on by one step only if the action
-// there is done on this very tick.
-pub spec fn keeps_place(
-  routine: Routine,
-  endings: Endings,
-  id: NodeId,
-  before: Size?,
-  after: Place?,
-) -> Bool {
-  place = before else return after is none
-  is_done = routine.nodes.get(id) is some(node)
-    and node.children.get(place) is some(step)
-    and endings.get(step) is some(:reached_goal | :took_its_ticks)
-  after is some(:at(kept)) and kept == if is_done { place + 1 } else { place }
-}
-
-// Returns the statuses and places that this walk leaves for the next tick.
+// Returns the statuses, places and kept work that this walk leaves for the next tick.
 pub fn Walk.memory_after(self, statuses: Statuses, endings: Endings) -> Memory {
   proved require every id, _ in statuses {
     has_way_in(@routine, statuses, id) and @follows_rule(statuses, id)
@@ -281,25 +269,27 @@ pub fn Walk.memory_after(self, statuses: Statuses, endings: Endings) -> Memory {
   claim result.ticks_run.is_empty()
   claim every id: NodeId {
     if not statuses.has(id) {
-      keeps_place(@routine, endings, id, @memory.place_of(id), result.places.get(id))
+      Interruption.new(@routine, @memory, statuses, endings)
+        .keeps_place(id, result.places.get(id), result.kept.has(id))
     }
   }
 
   claim every id, _ in statuses { stores_place(@routine, statuses, id, result.place_of(id)) }
 
-  var next = Memory {}
-  for id, place in @memory.places {
+  interruption = Interruption.new(@routine, @memory, statuses, endings)
+  var next = Memory { kept: interruption.kept() }
+  for id, _ in @memory.places {
     invariant next.ticks_run.is_empty()
     invariant every other: NodeId {
       if statuses.has(other) or _rest.has(other) {
         not next.places.has(other)
       } else {
-        keeps_place(@routine, endings, other, @memory.place_of(other), next.places.get(other))
+        interruption.keeps_place(other, next.places.get(other), next.kept.has(other))
       }
     }
 
-    if place is :at(step) and not statuses.has(id) {
-      next.places[id] = :at(@place_if_interrupted(id, step, endings))
+    if not statuses.has(id) and interruption.place_after(id, next.kept.has(id)) is some(after) {
+      next.places[id] = after
     }
   }
 
@@ -313,7 +303,7 @@ pub fn Walk.memory_after(self, statuses: Statuses, endings: Endings) -> Memory {
     invariant next.ticks_run.is_empty()
     invariant every other: NodeId {
       if not statuses.has(other) {
-        keeps_place(@routine, endings, other, @memory.place_of(other), next.places.get(other))
+        interruption.keeps_place(other, next.places.get(other), next.kept.has(other))
       }
     }
 
@@ -349,10 +339,4 @@ pub fn Walk.memory_after(self, statuses: Statuses, endings: Endings) -> Memory {
   }
 
   next
-}
-
-// An action that succeeds on the very tick that its sequence is interrupted isn't done again.
-fn Walk.place_if_interrupted(self, id: NodeId, place: Size, endings: Endings) -> Size {
-  step = @routine.nodes[id].children.get(place) else return place
-  if endings.get(step) is some(ending) and ending.is_success { place + 1 } else { place }
 }
