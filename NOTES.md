@@ -66,6 +66,8 @@
 - The same action on two `do` lines counts as two actions. Actions or labels with the same name are
   shown with their lines, as in `go@12`.
 - A mechanism that nothing controls on a tick gets no command, shown as `-`.
+- The chart's tick column is as wide as the readings' last tick, unless the routine ends before tick
+  10,000. Then it's as wide as its title.
 - When the readings run out, the actions that are running are listed, and aren't stopped.
 - Names are ASCII letters, digits and `_`, and may be used above their declarations. A sensor can't
   be named `tick`, `and`, `or` or `not`.

@@ -54,6 +54,16 @@ test "the readings may end first, even at the largest tick" with scenarios {
   })
 }
 
+test "the tick column fits the readings, unless the routine ends before tick 10,000"
+    with scenarios {
+  (first, title) = each((9997, "tick"), (9998, "  tick"))
+  with_files("do lift", "{first},0,0,0\n100000,,,", () => {
+    lines = run_command("a.tree a.csv").stdout.lines().map(line => "{line}")
+    expect lines[0].starts_with("{title}  drive")
+    expect lines[4].starts_with("{"{first + 2}".pad_start(title.size)}  -")
+  })
+}
+
 test "a mistake in either file is reported with its line, and nothing is rehearsed" with scenarios {
   with_files("do cruise", "1,0,0,0\n2,maybe,0,0", () => {
     expect run_command("a.tree a.csv") == CommandResult {
