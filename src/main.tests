@@ -451,3 +451,21 @@ test "a kept branch still has its conditions rechecked" with scenarios {
     }
   })
 }
+
+test "a misplaced colon is a mistake, and the message has the right form" with scenarios {
+  (right, wrong, message) = each(
+    (
+      "sequence remember: auto",
+      "sequence: remember",
+      "17: `remember` goes before the colon: write `sequence remember`",
+    ),
+    (
+      "parallel: both",
+      "parallel: any: both",
+      "18: `any` goes before the colon: write `parallel any: both`",
+    ),
+  )
+  rehearse(shoot_and_leave.replace(right, wrong), "tick,bumper\n1,0\n3,1\n5,0\n12,\n", ran => {
+    expect ran == CommandResult { exit_code: 1, stderr: "rehearse: a.tree:{message}\n" }
+  })
+}
