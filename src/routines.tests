@@ -72,3 +72,20 @@ test "a word that's left over on a line isn't ignored" {
   (text, line) = each(("tree b", 1), ("action a b", 1), ("action a\ntree\n do a b", 3))
   expect mistake_in(text) == "{line}: expected the end of the line, but found `b`"
 }
+
+// Returns a routine whose third line is this branch.
+fn with_branch(line: Str) -> Text { "action a\ntree\n {line}\n  do a" }
+
+test "a label is refused just when moving its colon past one word makes another kind of branch" {
+  branch = each("sequence", "sequence remember", "fallback", "parallel", "parallel any", "repeat")
+  word = each("remember", "any", "Any", "remembered", "any order", "remember this", "top")
+  (colon, rest) = (each(":", ": ", " :\t"), each("", ":", ": auto", ":any", "  # note"))
+  label = "{word}{rest.cut('#').0.trim()}"
+  written = with_branch("{branch}{colon}{word}{rest}")
+  if mistake_in(with_branch("{branch} {label}")) == "no mistake" {
+    expect mistake_in(written) == "3: `{word}` goes before the colon: write `{branch} {label}`"
+  } else {
+    top = parse(written).nodes[0]
+    expect top.name == label and top.kind == parse(with_branch(branch)).nodes[0].kind
+  }
+}
