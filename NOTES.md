@@ -13,8 +13,6 @@
   running.
 - **What if parallel branches need the same mechanism?** Taken as a matter of priority, and not as
   a mistake in the routine: the branch that's written first gets it.
-- **Is `sequence: remember` a mistake?** Taken as no: it's a plain sequence with the label
-  `remember`, and `parallel: any` is likewise a plain parallel. Both could be refused instead.
 - **How far apart may two rows' ticks be?** Taken as any distance. Every tick between them is run,
   so a gap of a billion takes minutes, and `--changes` prints nothing meanwhile. There could be a
   limit.
@@ -69,6 +67,8 @@
 - The chart's tick column is as wide as the readings' last tick, unless the routine ends before tick
   10,000. Then it's as wide as its title.
 - When the readings run out, the actions that are running are listed, and aren't stopped.
+- A plain `sequence` whose label is just `remember`, or begins with `remember:`, is a mistake, and so
+  is a plain `parallel` with `any`. Other labels are allowed, such as `any order` or `any : both`.
 - Names are ASCII letters, digits and `_`, and may be used above their declarations. A sensor can't
   be named `tick`, `and`, `or` or `not`.
 - A switch's reading is true, false, 1 or 0, in any case. A tick is a whole number from 0 up. Every

@@ -203,7 +203,13 @@ fn Routine.parse_node(self, take words: Words) -> (Kind, Text) {
     fail words.expected("the end of the line, or `:` and a label")
   }
 
-  (kind, if words.rest().is_empty() { "{keyword}@{words.line}" } else { words.rest() })
+  label = words.rest()
+  word = label.cut(':').0
+  if (kind is :sequence and word == "remember") or (kind is :parallel_all and word == "any") {
+    fail words.mistake("`{word}` goes before the colon: write `{keyword} {label}`")
+  }
+
+  (kind, if label.is_empty() { "{keyword}@{words.line}" } else { label })
 }
 
 fn eat_branch(edit words: Words) -> (Kind, Text) {
