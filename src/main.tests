@@ -469,3 +469,14 @@ test "a misplaced colon is a mistake, and the message has the right form" with s
     expect ran == CommandResult { exit_code: 1, stderr: "rehearse: a.tree:{message}\n" }
   })
 }
+
+test "a tick that's over a million above the one before is a mistake at its row" with scenarios {
+  files = [("a.tree", shoot_and_leave), ("a.csv", "tick,bumper\n1,0\n3,1\n5,0\n1000006,\n")]
+  scenarios.run(main, autostart: false, files: files.map(x => (x.0, x.1.bytes)), () => {
+    expect run_command("a.tree a.csv --changes") == CommandResult {
+      exit_code: 1,
+      stderr: "rehearse: a.csv:5: a tick can be at most 1,000,000 above the one before, but "
+        + "1000006 comes after 5\n",
+    }
+  })
+}
