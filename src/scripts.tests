@@ -111,3 +111,27 @@ test "blank lines above the header move every mistake down with it" {
   expect mistake_in("\n\r\n{header}\n{rows}")
     == "{(line.to_int() else panic("a line")) + 2}:{message}"
 }
+
+type Gap = Int where 1 <= it <= 2_000_000_000_000
+
+test "readings are refused at the first row that's over a million ticks after the last" (
+  first: u32,
+  gaps: List<Gap>,
+) {
+  var tick = each(Int(first), 1_700_000_000_000), rows = "{tick},5,0", refused_at: Int? = none
+  for at, gap in gaps + [each(1_000_000, 1_000_001)] {
+    tick += gap
+    rows.add("\n,,\n{tick},,")
+    if gap > 1_000_000 and refused_at is none { refused_at = 4 + 2 * at }
+  }
+
+  if refused_at is some(line) {
+    expect mistake_in_rows(rows).starts_with("{line}: a tick can be at most 1,000,000 above")
+  } else {
+    expect mistake_in_rows(rows) == "no mistake"
+  }
+}
+
+test "the largest gap there could be doesn't overflow" {
+  expect mistake_in_rows("0,5,0\n{Int.max_value()},,").starts_with("3: a tick can be at most")
+}
