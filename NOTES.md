@@ -13,9 +13,6 @@
   running.
 - **What if parallel branches need the same mechanism?** Taken as a matter of priority, and not as
   a mistake in the routine: the branch that's written first gets it.
-- **How far apart may two rows' ticks be?** Taken as any distance. Every tick between them is run,
-  so a gap of a billion takes minutes, and `--changes` prints nothing meanwhile. There could be a
-  limit.
 - **Should a comment or an ignored column have to be UTF-8?** Taken as yes, so a degree sign that a
   spreadsheet saved in another encoding is a mistake. Such bytes could be passed over instead.
 

@@ -73,10 +73,18 @@ fn Header.column_named(self, name: Str) -> Size {
     else fail Mistake { line: @line, message: "the header has no column named `{name}`" }
 }
 
+// Every tick between two rows is run, so a mistyped tick would otherwise seem to hang the command.
+const max_gap = 1_000_000
+
 fn parse_tick(cell: Str, earlier: Int?, line: Int) -> Int {
   if cell.to_int() is some(tick) and tick >= 0 {
     if earlier is some(last) and tick <= last {
       fail Mistake { line, message: "ticks have to rise, but {tick} comes after {last}" }
+    }
+
+    if earlier is some(last) and tick - last > max_gap {
+      rule = "a tick can be at most {max_gap.with_commas()} above the one before"
+      fail Mistake { line, message: "{rule}, but {tick} comes after {last}" }
     }
 
     return tick

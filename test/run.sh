@@ -55,6 +55,11 @@ printf 'tick\n1\n2000\n' > long.csv
 expect_count 500 ' starts: '
 expect_count 1 'The routine succeeded at tick 1000'
 
+# The longest gap between two rows, after a first tick that's far larger.
+printf 'tick,bumper\n1700000000000,0\n1700001000000,1\n' > gap.csv
+"$PROGRAM" patrol.tree gap.csv --changes > out
+expect_count 1 '^1700001000000  0 patrol (stop)'
+
 # A mistake prints no chart.
 code=0
 "$PROGRAM" patrol.tree long.csv > out 2> err || code=$?
