@@ -21,7 +21,9 @@
 2. An interrupted action runs its stop step exactly once, before its replacement starts.
 3. A sequence that's marked to remember its place resumes there.
 4. Every other sequence rechecks its earlier conditions on every tick.
-5. A lower priority never keeps a mechanism from a higher one, beyond the tick of its stop step.
+5. A lower priority never keeps a mechanism from a higher one, beyond the tick of its stop step. An
+   action that's called for, and shares no mechanism with one that's called for on an earlier line,
+   is never interrupted, and waits only for a stop step.
 6. No action starts or stops without the chart saying why.
 7. A mistake in a routine or its readings is reported with its line, and nothing is rehearsed.
 8. A remembering sequence that resumes doesn't do a finished step again, or a finished branch of the

@@ -480,3 +480,53 @@ test "a tick that's over a million above the one before is a mistake at its row"
     }
   })
 }
+
+test "an action on an earlier line takes a mechanism from one that's already running"
+    with scenarios {
+  routine = """
+    mechanism drive
+    switch near
+    action creep
+      needs drive
+      run drive = 0.2
+      until not near
+    action cruise
+      needs drive
+      run drive = 0.8
+      stop drive = 0.1
+    action wait_near
+      until near
+    tree
+      parallel: both
+        sequence: careful
+          do wait_near
+          do creep
+        do cruise
+    """
+  rehearse(routine, "tick,near\n1,0\n2,1\n4,0\n5,\n", ran => {
+    expect ran == CommandResult {
+      stdout: """
+        tick  drive              running
+           1  0.8 cruise         both > [careful > wait_near | cruise]
+                * wait_near starts: the routine begins
+                * cruise starts: the routine begins
+           2  0.1 cruise (stop)  both > [careful > creep (waiting) | cruise (waiting)]
+                * wait_near is done: `near` is true
+                * cruise is interrupted: creep has priority for drive
+                * creep is chosen: wait_near is done
+                * creep waits: cruise is using drive for its stop step
+                * cruise waits: creep has priority for drive
+           3  0.2 creep          both > [careful > creep | cruise (waiting)]
+                * creep starts: it now has drive
+           4  0 creep (stop)     both > cruise (waiting)
+                * creep is done: `not near` is true (near = false)
+                * cruise waits: creep is using drive for its stop step
+           5  0.8 cruise         both > cruise
+                * cruise starts: it now has drive
+
+        The readings end at tick 5, with the routine still running: cruise.
+
+        """,
+    }
+  })
+}

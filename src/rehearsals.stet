@@ -80,6 +80,20 @@ spec fn Tick.has_rival(self, routine: Routine, id: NodeId) -> Bool {
   }
 }
 
+// Whether an action that's called for on an earlier line needs a mechanism of this one's.
+spec fn Tick.has_earlier_rival(self, routine: Routine, id: NodeId) -> Bool {
+  any other, status in @statuses {
+    other < id and status == :running and compete(routine, id, other)
+  }
+}
+
+// Whether another action is using a mechanism of this one's for its stop step.
+spec fn Tick.has_stopping_rival(self, routine: Routine, id: NodeId) -> Bool {
+  any step in @steps {
+    step.phase == :stop and step.job.node != id and compete(routine, id, step.job.node)
+  }
+}
+
 pub fn Rehearsal.new(routine: Routine) -> Rehearsal {
   claim result.memory.places.is_empty() and result.arbiter.running.is_empty()
 
@@ -117,6 +131,16 @@ pub fn Rehearsal.tick(edit self, number: Int, readings: [F64]) -> Tick {
   claim every id, status in result.statuses {
     if status == :running and @routine.nodes[id].kind is :action(_) {
       @is_running(id) or result.has_rival(@routine, id)
+    }
+  }
+
+  // Priority is the order of the lines. With no rival on an earlier one, an action that's called
+  // for is never interrupted, and waits only for a stop step.
+  claim every id, status in result.statuses {
+    if status == :running
+        and @routine.nodes[id].kind is :action(_)
+        and not result.has_earlier_rival(@routine, id) {
+      @is_running(id) or (not (old self).is_running(id) and result.has_stopping_rival(@routine, id))
     }
   }
 
@@ -161,7 +185,13 @@ pub fn Rehearsal.tick(edit self, number: Int, readings: [F64]) -> Tick {
     }
 
     invariant every i in 0..wanted.size {
-      every j in 0..i { wanted[j].node != wanted[i].node }
+      every j in 0..i { wanted[j].node < wanted[i].node }
+    }
+
+    invariant every job in wanted {
+      every other, _ in statuses {
+        if _rest.has(other) { job.node < other }
+      }
     }
 
     invariant every other, own in statuses {
@@ -192,6 +222,13 @@ pub fn Rehearsal.tick(edit self, number: Int, readings: [F64]) -> Tick {
   prove every job in wanted {
     every other in (old @arbiter).running {
       if other.node != job.node and other.excludes(job) { compete(@routine, job.node, other.node) }
+    }
+  }
+
+  // A job that's ahead of another is on an earlier line.
+  prove every at, job in wanted {
+    every higher in wanted[..at] {
+      higher.node < job.node and statuses.get(higher.node) == :running
     }
   }
 

@@ -38,8 +38,10 @@ pub type Routine {
 
   // The nodes form a tree, so a walk reaches each at most once.
   claim are_linked(@nodes)
+
+  // They're numbered as they're written, with only a branch's own lines between it and its child.
   claim every id, node in @nodes {
-    if node.parent is some(parent) { parent < id }
+    if node.parent is some(parent) { parent < id and are_under(@nodes, parent, id) }
   }
 
 // Whether each node's children come after it, in order, and name it as their parent.
@@ -47,6 +49,13 @@ pub spec fn are_linked(nodes: [Node]) -> Bool {
   every id, node in nodes {
     rise(node.children)
       and every child in node.children { id < child < nodes.size and nodes[child].parent == id }
+  }
+}
+
+// Whether all the nodes after `branch` and before `end` are under it, at some depth.
+pub spec fn are_under(nodes: [Node], branch: Int, end: Int) -> Bool {
+  every id, node in nodes {
+    if branch < id < end { node.parent is some(parent) and parent >= branch }
   }
 }
 
@@ -157,10 +166,15 @@ fn expect_children(block: Block) {
 }
 
 fn Routine.add_node(edit self, block: Block, parent: NodeId?) -> NodeId {
-  proved require if parent is some(above) { above < @nodes.size }
+  proved require if parent is some(above) {
+    above < @nodes.size and are_under(@nodes, above, @nodes.size)
+  }
+
   claim if succeeds {
     result == old @nodes.size and result < @nodes.size and @nodes[result].parent == parent
   }
+
+  claim if succeeds { are_under(@nodes, result, @nodes.size) }
 
   claim @nodes.size >= old @nodes.size and every id in 0..old @nodes.size {
     @nodes[id].parent == (old @nodes)[id].parent

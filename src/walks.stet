@@ -201,7 +201,7 @@ fn Walk.visit_together(self, id: NodeId, deciding: Status, otherwise: Status) ->
 // Returns the status of each line that the walk reaches. They're highest priority first, and each
 // branch comes before the lines under it.
 pub fn Walk.statuses(self) -> Statuses {
-  claim result.has(routines.root)
+  claim result.has(routines.root) and routines.rise(result.keys())
   claim every id, _ in result {
     has_way_in(@routine, result, id) and @follows_rule(result, id)
   }
@@ -220,12 +220,19 @@ fn Walk.record(self, visit: Visit, edit statuses: Statuses) {
   proved require @is_sound(visit)
   proved require not statuses.has(visit.node) and has_way_in(@routine, statuses, visit.node)
   proved require every id, _ in statuses { has_way_in(@routine, statuses, id) }
+  proved require routines.rise(statuses.keys()) and every id, _ in statuses { id < visit.node }
+  claim routines.rise(statuses.keys()) and @ends_with_branch(statuses, visit.node)
   claim @has_recorded(visit, old statuses, statuses)
   claim every id, _ in statuses { (old statuses).has(id) or @follows_rule(statuses, id) }
 
   spec before = statuses
   statuses[visit.node] = visit.status
   for at, child in visit.children {
+    invariant routines.rise(statuses.keys()) and @ends_with_branch(statuses, visit.node)
+    invariant every later in visit.children[at..] {
+      every id, _ in statuses { id < later.node }
+    }
+
     invariant @has_recorded(visit, before, statuses)
     invariant @lists_children(statuses, visit.node, visit.children[..at])
     invariant every id, _ in statuses {

@@ -76,6 +76,11 @@ spec fn Walk.has_recorded(self, visit: Visit, before: Statuses, after: Statuses)
     }
 }
 
+// Whether nothing is recorded past the lines that are under this branch.
+spec fn Walk.ends_with_branch(self, statuses: Statuses, branch: NodeId) -> Bool {
+  every id, _ in statuses { routines.are_under(@routine.nodes, branch, id + 1) }
+}
+
 // Whether the statuses of a line's children are those of these visits.
 spec fn Walk.lists_children(self, statuses: Statuses, id: NodeId, visits: [Visit]) -> Bool {
   node = @routine.nodes.get(id) else return false
