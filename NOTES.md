@@ -1,21 +1,5 @@
 # Notes
 
-## Open questions about the spec
-- **Does a stop step count as controlling a mechanism?** Taken as yes, which keeps both of the
-  spec's rules to the letter. So a replacement that needs the same mechanism starts one tick after
-  the stop step, and one that needs other mechanisms starts in the same tick, after it.
-- **Does a remembered place outlast an interruption?** Taken as yes. The sequence keeps its place
-  until it succeeds or fails itself. So one that a `parallel any` cuts short, as a time limit does,
-  resumes halfway even in the next round of a `repeat`. It could forget its place there instead.
-- **Does a plain sequence repeat its earlier actions when it rechecks?** Taken as no, since the spec
-  names only conditions.
-- **Does an action that ends by itself run its stop step?** Taken as yes, so that no motor is left
-  running.
-- **What if parallel branches need the same mechanism?** Taken as a matter of priority, and not as
-  a mistake in the routine: the branch that's written first gets it.
-- **Should a comment or an ignored column have to be UTF-8?** Taken as yes, so a degree sign that a
-  spreadsheet saved in another encoding is a mistake. Such bytes could be passed over instead.
-
 ## Rules that must always hold
 1. Two actions never control the same mechanism in one tick.
 2. An interrupted action runs its stop step exactly once, before its replacement starts.
@@ -30,6 +14,14 @@
    parallel that it was on.
 
 ## Other rules
+- A stop step counts as controlling its mechanisms. So a replacement that needs one of them starts
+  one tick after the stop step, and one that needs others starts in the same tick, after it.
+- An action that ends by itself runs its stop step too, so that no motor is left running.
+- Parallel branches may need the same mechanism. The branch that's written first gets it.
+- A plain sequence that rechecks its earlier conditions doesn't repeat its earlier actions.
+- A remembering sequence keeps its place until it succeeds or fails itself. So one that a parallel
+  cuts short, as a time limit does, resumes with its finished work, even in the next round of a
+  `repeat`.
 - An action's endings are checked at the start of a tick. So one that `takes 2` runs on two ticks,
   and is done on the third, when its stop step runs.
 - If several endings hold at once, `fail if` wins, then `until`, then `takes`, then `timeout`.
