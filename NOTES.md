@@ -12,6 +12,9 @@
 7. A mistake in a routine or its readings is reported with its line, and nothing is rehearsed.
 8. A remembering sequence that resumes doesn't do a finished step again, or a finished branch of the
    parallel that it was on.
+9. A signal depends only on the readings so far, never on what the tree did. A recorded switch with
+   the same values would start and stop every action on the same ticks.
+10. A signal changes exactly when its rule says, and never without the chart saying why.
 
 ## Other rules
 - A stop step counts as controlling its mechanisms. So a replacement that needs one of them starts
@@ -55,13 +58,24 @@
 - The same action on two `do` lines counts as two actions. Actions or labels with the same name are
   shown with their lines, as in `go@12`.
 - A mechanism that nothing controls on a tick gets no command, shown as `-`.
-- The chart's tick column is as wide as the readings' last tick, unless the routine ends before tick
-  10,000. Then it's as wide as its title.
+- The chart's tick column is as wide as the readings' last tick, or its title if that's wider.
 - When the readings run out, the actions that are running are listed, and aren't stopped.
 - A plain `sequence` whose label is just `remember`, or begins with `remember:`, is a mistake, and so
   is a plain `parallel` with `any`. Other labels are allowed, such as `any order` or `any : both`.
 - Names are ASCII letters, digits and `_`, and may be used above their declarations. A sensor can't
   be named `tick`, `and`, `or` or `not`.
+- A signal's name follows a sensor's rules. One that it shares with a sensor, a switch or another
+  signal is a mistake at the later declaration. It may share one with an action or a mechanism.
+- Before the first tick, a signal has counted nothing. `starts on` isn't a change, so it gets no
+  line in the chart, but a change on the first tick does.
+- With no `off` line, a signal that `starts on` stays on for as long as its `on` condition is true,
+  even before that line's count is complete.
+- Signals' lines come before the actions', in the order of declaration, even where one uses a later
+  one. A count is worded as an action's is, as in `for 1,500 ticks in a row`.
+- A signal that depends on itself is a mistake at the `signal` line of the first declared that does.
+  One that only uses such a signal isn't blamed.
+- `for` can only end a signal's `on` or `off` line. After any other condition, or inside parentheses,
+  it's a mistake that says to use a `signal`. It isn't reserved, so a sensor may be named `for`.
 - A switch's reading is true, false, 1 or 0, in any case. A tick is a whole number from 0 up. Every
   sensor needs a reading in the first row.
 - `tick` and each sensor have just one column, but ignored columns may share a name. A row needs a
