@@ -4,7 +4,6 @@ import ./arbiter { Phase, Step }
 import ./reasons { Narrator }
 import ./rehearsals { Tick }
 import ./routines { NodeId, Routine }
-import ./scripts { Script }
 
 // The widths are worked out from the routine, so that each row can be printed as its tick is run.
 pub type Chart {
@@ -16,25 +15,7 @@ pub type Chart {
   last_columns: Text = "",
 }
 
-// The last tick that fits under the title "tick".
-const last_narrow_tick = 9999
-
-type WideTick {}
-
-// Returns the tick that the first column has to fit. That's the readings' last, unless the routine
-// ends while its ticks are narrow. Looking further ahead would hold up a long chart.
-pub fn widest_tick(routine: Routine, script: Script) -> Int {
-  if script.last_tick() <= last_narrow_tick { return script.last_tick() }
-  last = rehearsals.run(routine, script, tick => {
-    if tick.number > last_narrow_tick { fail WideTick {} }
-  }) catch _ {
-    return script.last_tick()
-  }
-
-  last.number
-}
-
-pub fn Chart.new(routine: Routine, widest: Int, only_changes: Bool) -> Chart {
+pub fn Chart.new(routine: Routine, last_tick: Int, only_changes: Bool) -> Chart {
   var widths: List<Int> = routine.mechanisms.map(name => Int(name.size))
   for id, node in routine.nodes {
     if node.kind is not :action(_) { continue }
@@ -50,7 +31,7 @@ pub fn Chart.new(routine: Routine, widest: Int, only_changes: Bool) -> Chart {
     routine,
     narrator: Narrator.new(routine),
     only_changes,
-    tick_width: max("tick".size, "{widest}".size),
+    tick_width: max("tick".size, "{last_tick}".size),
     mechanism_widths: widths,
   }
 }

@@ -32,7 +32,7 @@ fn load<T: Owned>(file: cli.File, parse: fn(Str) -> T fails Mistake) -> T {
 }
 
 fn print_chart(routine: Routine, script: Script, options: Options, print: fn([u8]) fails io.Error) {
-  var chart = Chart.new(routine, charts.widest_tick(routine, script), only_changes: options.changes)
+  var chart = Chart.new(routine, script.last_tick(), only_changes: options.changes)
   print(chart.header())
   last = rehearsals.run(routine, script, tick => print(chart.add(tick)))
   print("\n{charts.closing(routine, last, script.last_tick())}")

@@ -54,10 +54,11 @@ test "the readings may end first, even at the largest tick" with scenarios {
   })
 }
 
-test "the tick column fits the readings, unless the routine ends before tick 10,000"
+test "the tick column fits its title and the readings' last tick, however early the routine ends"
     with scenarios {
-  (first, title) = each((9997, "tick"), (9998, "  tick"))
-  with_files("do lift", "{first},0,0,0\n100000,,,", () => {
+  first = each(1, 9997)
+  (last, title) = each((9999, "tick"), (10_000, " tick"), (100_000, "  tick"))
+  with_files("do lift", "{first},0,0,0\n{last},,,", () => {
     lines = run_command("a.tree a.csv").stdout.lines().map(line => "{line}")
     expect lines[0].starts_with("{title}  drive")
     expect lines[4].starts_with("{"{first + 2}".pad_start(title.size)}  -")
@@ -243,24 +244,24 @@ test "a shot that's done isn't fired again when its parallel resumes" with scena
   rehearse(shoot_and_leave, "tick,bumper\n1,0\n3,1\n5,0\n1000005,\n", ran => {
     expect ran == CommandResult {
       stdout: """
-        tick  drive           shooter         running
-           1  0.5 leave       1 shoot         top > auto > both > [shoot | leave]
-                * shoot starts: the routine begins; `bumper` is false
-                * leave starts: the routine begins; `bumper` is false
-           2  0.5 leave       0 shoot (stop)  top > auto > both > leave
-                * shoot is done: it ran its 1 tick
-           3  0 leave (stop)  -               top > guard > pause
-                * leave is interrupted: `bumper` is true, so guard takes priority
-                * pause starts: `bumper` is true
-           4  -               -               top > guard > pause
-           5  0.5 leave       -               top > auto > both > leave
-                * pause is interrupted: `bumper` is false, so guard fails
-                * leave starts: `bumper` is false
-           6  0.5 leave       -               top > auto > both > leave
-           7  0.5 leave       -               top > auto > both > leave
-           8  0.5 leave       -               top > auto > both > leave
-           9  0 leave (stop)  -               -
-                * leave is done: it ran its 4 ticks
+           tick  drive           shooter         running
+              1  0.5 leave       1 shoot         top > auto > both > [shoot | leave]
+                   * shoot starts: the routine begins; `bumper` is false
+                   * leave starts: the routine begins; `bumper` is false
+              2  0.5 leave       0 shoot (stop)  top > auto > both > leave
+                   * shoot is done: it ran its 1 tick
+              3  0 leave (stop)  -               top > guard > pause
+                   * leave is interrupted: `bumper` is true, so guard takes priority
+                   * pause starts: `bumper` is true
+              4  -               -               top > guard > pause
+              5  0.5 leave       -               top > auto > both > leave
+                   * pause is interrupted: `bumper` is false, so guard fails
+                   * leave starts: `bumper` is false
+              6  0.5 leave       -               top > auto > both > leave
+              7  0.5 leave       -               top > auto > both > leave
+              8  0.5 leave       -               top > auto > both > leave
+              9  0 leave (stop)  -               -
+                   * leave is done: it ran its 4 ticks
 
         The routine succeeded at tick 9.
         The readings go on to tick 1000005. To start the tree over, put it under `repeat`.
