@@ -131,7 +131,7 @@ fn named_twice(words: Words, name: Str) -> source.Mistake {
 }
 
 // Reads `5 ticks`, `1 tick` or just `5`.
-fn parse_ticks(words: Words) -> Ticks {
+pub fn parse_ticks(words: Words) -> Ticks {
   count = (words.rest().strip_suffix("ticks") else words.rest().trim_suffix("tick")).trim_end()
   if count.to_int() is some(number) and Ticks.of(number) is some(ticks) { return ticks }
   fail words.expected("a whole number of ticks, from 1 up")

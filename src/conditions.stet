@@ -70,13 +70,22 @@ pub fn Condition.explain(self, sensors: [Sensor], readings: [F64]) -> Text {
 
 pub fn is_keyword(name: Str) -> Bool { name == "and" or name == "or" or name == "not" }
 
-// Reads the rest of a line as a condition. `not` binds tightest, then `and`, then `or`.
+// Reads the rest of a line as a condition.
 pub fn parse(take words: Words, sensors: [Sensor]) -> Condition {
-  text: Text = words.rest()
+  condition = eat(edit words, sensors)
+  words.expect_end()
+  condition
+}
+
+// Reads a condition, and leaves what follows it. `not` binds tightest, then `and`, then `or`.
+pub fn eat(edit words: Words, sensors: [Sensor]) -> Condition {
+  from sensors
+
+  whole: Text = words.rest()
   var parser = Parser { words, sensors }
   logic = parser.alternatives(0)
-  parser.words.expect_end()
-  Condition { text, logic, mentioned: parser.mentioned }
+  words = parser.words
+  Condition { text: whole.trim_suffix(words.rest()).trim_end(), logic, mentioned: parser.mentioned }
 }
 
 type Parser { words: Words, sensors: [Sensor], mentioned: List<Size> = [] }
