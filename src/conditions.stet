@@ -56,7 +56,7 @@ fn Logic.holds(self, readings: [F64]) -> Bool {
   }
 }
 
-pub type Condition { pub readonly text: Text, logic: Logic, mentioned: List<Size> }
+pub type Condition { pub readonly text: Text, logic: Logic, pub readonly mentioned: List<Size> }
 
 pub fn Condition.holds(self, readings: [F64]) -> Bool { @logic.holds(readings) }
 

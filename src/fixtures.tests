@@ -1,6 +1,7 @@
 // A small robot for tests, so that each only has to give a tree and the switches that are on.
 import ./rehearsals { Rehearsal, Tick }
 import ./routines { Routine }
+import ./signals { Tracker }
 
 const robot: Str = """
   mechanism drive, arm
@@ -38,9 +39,11 @@ pub fn routine_of(tree: Str) -> Routine { routines.parse(routine_text(tree)) }
 // `script` has a word for each tick, such as "xz" if those two switches are on, or "-" for none.
 pub fn ticks_of(routine: Routine, script: Str) -> List<Tick> {
   var rehearsal = Rehearsal.new(routine), ticks = List<Tick>()
+  var tracker = Tracker.new(routine.signals)
   for word in script.words() {
-    readings = routine.sensors.map(sensor => if word.contains(sensor.name) { 1.0 } else { 0.0 })
-    ticks.push(rehearsal.tick(ticks.size + 1, readings))
+    recorded =
+      routine.recorded_sensors().map(sensor => if word.contains(sensor.name) { 1.0 } else { 0.0 })
+    ticks.push(rehearsal.tick(ticks.size + 1, tracker.tick(recorded)))
     if ticks[ticks.size - 1].outcome() != :running { break }
   }
 

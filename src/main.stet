@@ -47,7 +47,7 @@ fn print_timeline(routine: Routine, script: Script, print: fn([u8]) fails io.Err
 
 fn run(options: Options) {
   routine = load(options.routine, text => routines.parse(text))
-  script = load(options.readings, text => scripts.parse(text, routine.sensors))
+  script = load(options.readings, text => scripts.parse(text, routine.recorded_sensors()))
   io.with_stdout(print => {
     if options.timeline {
       print_timeline(routine, script, print)

@@ -173,7 +173,7 @@ test "a damaged file is rehearsed, or refused at one of its lines" (
     routine = routines.parse(if is_routine { damaged } else { example_routine.utf8_lossy() })
     script = scripts.parse(
       if is_routine { example_readings.utf8_lossy() } else { damaged },
-      routine.sensors,
+      routine.recorded_sensors(),
     )
     var chart = Chart.new(routine, script.last_tick(), only_changes: false)
     _ = rehearsals.run(routine, script, tick => { expect chart.add(tick).ends_with("\n") })
@@ -528,6 +528,61 @@ test "an action on an earlier line takes a mechanism from one that's already run
         The readings end at tick 5, with the routine still running: cruise.
 
         """,
+    }
+  })
+}
+
+const stop_when_blocked: Str = """
+  mechanism drive
+  sensor range
+  signal blocked
+    on range < 30 for 2 ticks
+    off range > 35 for 3 ticks
+  action cruise
+    needs drive
+    run drive = 0.6
+  action halt
+    needs drive
+  tree
+    fallback: top
+      sequence: avoid
+        if blocked
+        do halt
+      do cruise
+  """
+
+test "a name that a signal has is a mistake where it's declared again" with scenarios {
+  routine = stop_when_blocked.replace("tree\n", "switch blocked\ntree\n")
+  rehearse(routine, "tick,range,blocked\n1,80,0\n3,20,1\n", ran => {
+    expect ran == CommandResult {
+      exit_code: 1,
+      stderr: "rehearse: a.tree:11: `blocked` is declared twice\n",
+    }
+  })
+}
+
+test "signals that depend on each other are a mistake at the first of them" with scenarios {
+  routine = """
+    mechanism drive
+    switch bumper
+    signal careful
+      on stuck
+    signal stuck
+      on bumper for 3 ticks
+      off free
+    signal free
+      on not stuck for 2 ticks
+    action cruise
+      needs drive
+      run drive = 0.5
+      until careful
+    tree
+      do cruise
+    """
+  rehearse(routine, "tick,bumper\n1,0\n3,1\n", ran => {
+    expect ran == CommandResult {
+      exit_code: 1,
+      stderr: "rehearse: a.tree:5: `stuck` depends on itself, through `free`\n",
     }
   })
 }

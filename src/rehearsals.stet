@@ -3,6 +3,7 @@ import ./arbiter { Arbiter, Job, Phase, Step, Wait }
 import ./interruptions { Interruption }
 import ./routines { NodeId, Routine }
 import ./scripts { Script }
+import ./signals { Tracker }
 import ./walks { Endings, Memory, Status, Statuses, Walk }
 
 // All that happened on one tick.
@@ -266,8 +267,9 @@ fn job_at(routine: Routine, node: NodeId) -> Job {
 // Calls `see` on each tick until the readings or the routine end, and returns the last tick.
 pub fn run<E>(routine: Routine, script: Script, see: fn(Tick) fails E) -> Tick {
   var rehearsal = Rehearsal.new(routine), number = script.first_tick()
+  var tracker = Tracker.new(routine.signals)
   loop {
-    tick = rehearsal.tick(number, script.readings_at(number))
+    tick = rehearsal.tick(number, tracker.tick(script.readings_at(number)))
     see(tick)
     if tick.outcome() != :running or number == script.last_tick() { return tick }
     number += 1

@@ -211,3 +211,25 @@ test "a remembering sequence that a parallel cut short keeps its finished work" 
     "repeat\n parallel\n  sequence remember\n   parallel\n    do lift\n    do cruise\n  if x",
   ) == "+lift +cruise, lift cruise, -lift cruise, -cruise, +cruise = running"
 }
+
+test "the tree sees a signal on the tick that it changes, counting the ticks between rows" {
+  routine = routines.parse("""
+    signal clear
+      on not near
+    signal near
+      on range < 30 for 3
+    sensor range
+    tree
+      repeat
+        if clear
+    """)
+  script =
+    scripts.parse("tick,near,range,near\n1,?,80,\n3,,20,\n7,,80,", routine.recorded_sensors())
+  var seen = ""
+  _ = run(
+    routine,
+    script,
+    tick => seen.add(if tick.statuses.get(1) == :succeeded { "+" } else { "x" }),
+  )
+  expect seen == "++++xx+"
+}

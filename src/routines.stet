@@ -1,6 +1,7 @@
 // A whole routine: its declarations, its actions and its tree.
 import ./actions { Action, Motor }
 import ./conditions { Condition, Sensor }
+import ./signals { Signals }
 import ./source { Block, Mistake, Words }
 
 // A position in `Routine.nodes`. Nodes are in the order of their lines, which is their priority.
@@ -29,7 +30,8 @@ pub data Node {
 
 pub type Routine {
   pub readonly mechanisms: List<Text> = [],
-  pub readonly sensors: List<Sensor> = [],
+  pub readonly sensors: List<Sensor> = [],  // those that are recorded, and then a switch per signal
+  pub readonly signals: Signals = Signals.empty(),
   pub readonly actions: List<Action> = [],
   pub readonly nodes: List<Node> = [],
 }
@@ -73,6 +75,9 @@ pub spec fn Routine.motors_at(self, id: NodeId) -> [Motor] {
   action.motors
 }
 
+// The sensors that need a column.
+pub fn Routine.recorded_sensors(self) -> [Sensor] { @sensors[..@signals.first] }
+
 pub fn Routine.action_at(self, id: NodeId) -> read Action {
   :action(action) = @nodes[id].kind else panic("only a `do` line runs an action")
   @actions[action]
@@ -86,10 +91,16 @@ pub fn Routine.has_action(self, id: NodeId) -> Bool {
 pub fn parse(text: Str) -> Routine {
   blocks = source.outline(text)
   var routine = Routine {}, action_blocks = List<Block>(), tree: Block? = none
+  var sensor_names = Set<Text>(), signal_blocks = Map<Text, Block>()
   for block in blocks {
     var words = block.words()
     if words.eat_keyword("action") {
       action_blocks.push(block)
+    } else if words.eat_keyword("signal") {
+      name = words.name("the signal's name")
+      add_sensor_name(edit sensor_names, name, "signal", words)
+      words.expect_end()
+      signal_blocks[name] = block
     } else if words.eat_keyword("tree") {
       words.expect_end()
       if tree is some(first) {
@@ -98,11 +109,12 @@ pub fn parse(text: Str) -> Routine {
 
       tree = block
     } else {
-      routine.declare(words)
+      routine.declare(words, edit sensor_names)
       block.expect_no_children()
     }
   }
 
+  routine.add_signals(signal_blocks)
   for block in action_blocks { routine.add_action(block) }
   top = tree else fail Mistake { line: 1, message: "the routine has no `tree`" }
   _ = routine.add_node(only_child(top), none)
@@ -110,7 +122,7 @@ pub fn parse(text: Str) -> Routine {
   routine
 }
 
-fn Routine.declare(edit self, take words: Words) {
+fn Routine.declare(edit self, take words: Words, edit sensor_names: Set<Text>) {
   if words.eat_keyword("mechanism") {
     for name in words.names("a name") {
       if @mechanisms.has(name) { fail declared_twice(words, name) }
@@ -119,15 +131,11 @@ fn Routine.declare(edit self, take words: Words) {
   } else {
     is_switch = words.eat_keyword("switch")
     if not is_switch and not words.eat_keyword("sensor") {
-      fail words.expected("`mechanism`, `sensor`, `switch`, `action` or `tree`")
+      fail words.expected("`mechanism`, `sensor`, `switch`, `signal`, `action` or `tree`")
     }
 
     for name in words.names("a name") {
-      if @sensors.any(sensor => sensor.name == name) { fail declared_twice(words, name) }
-      if conditions.is_keyword(name) or name == "tick" {
-        fail words.mistake("a sensor can't be named `{name}`")
-      }
-
+      add_sensor_name(edit sensor_names, name, "sensor", words)
       @sensors.push(Sensor { name, is_switch })
     }
   }
@@ -135,8 +143,24 @@ fn Routine.declare(edit self, take words: Words) {
   words.expect_end()
 }
 
+// Sensors, switches and signals are all named in conditions, so they share one set of names.
+fn add_sensor_name(edit names: Set<Text>, name: Str, kind: Str, words: Words) {
+  if names.has(name) { fail declared_twice(words, name) }
+  if conditions.is_keyword(name) or name == "tick" {
+    fail words.mistake("a {kind} can't be named `{name}`")
+  }
+
+  names.add(name)
+}
+
 fn declared_twice(words: Words, name: Str) -> Mistake {
   words.mistake("`{name}` is declared twice")
+}
+
+fn Routine.add_signals(edit self, blocks: Map<Text, Block>) {
+  first = @sensors.size
+  for name, _ in blocks { @sensors.push(Sensor { name, is_switch: true }) }
+  @signals = Signals.new(blocks.map((name, block) => signals.parse(name, block, @sensors)), first)
 }
 
 fn Routine.add_action(edit self, block: Block) {

@@ -89,3 +89,28 @@ test "a label is refused just when moving its colon past one word makes another 
     expect top.name == label and top.kind == parse(with_branch(branch)).nodes[0].kind
   }
 }
+
+test "a signal can't have a name that a sensor can't, or that's taken" {
+  reserved = each("tick", "and", "or", "not")
+  expect mistake_in("signal {reserved}\n on 1 < 2") == "1: a signal can't be named `{reserved}`"
+  expect mistake_in("signal 2fast") == "1: expected the signal's name, but found `2fast`"
+  expect mistake_in("signal a, b") == "1: expected the end of the line, but found `, b`"
+  other = each("sensor b, a\n", "switch a\n", "signal a\n on 1 < 2")
+  expect mistake_in("{other}\nsignal a\n on 1 < 2") == "3: `a` is declared twice"
+  expect mistake_in("signal a\n on 1 < 2\n{other}") == "3: `a` is declared twice"
+}
+
+test "a signal is a switch that needs no column" {
+  routine = parse("signal a\n on b > 1\nsensor b\nmechanism a\naction a\ntree\n if a")
+  expect routine.recorded_sensors().map(sensor => sensor.name) == ["b"]
+  expect mistake_in("signal a\n on 1 < 2\ntree\n if a == 1")
+    == "4: a switch can't be compared: write `a` or `not a`"
+}
+
+test "a signal that depends on itself is a mistake, and one that only uses it isn't blamed" {
+  expect mistake_in("signal a\n {each("on not a", "on 1 < 2\n off a")}")
+    == "1: `a` depends on itself"
+  expect mistake_in(
+    "signal a\n on d\nsignal b\n on c\nsignal c\n on e\nsignal d\n on d\nsignal e\n on b"
+  ) == "3: `b` depends on itself, through `c`, `e`"
+}

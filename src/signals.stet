@@ -1,7 +1,8 @@
 // Signals: switches that are worked out from the readings, so that jitter doesn't shake the robot.
+import graph
 import ./actions { Ticks }
 import ./conditions { Condition, Sensor }
-import ./source { Block, Words }
+import ./source { Block, Mistake, Words }
 
 // An `on` or an `off` line.
 pub data Trigger { condition: Condition, ticks: Ticks }
@@ -25,6 +26,75 @@ fn Signal.after(self, state: State, readings: [F64]) -> State {
   if not counts { return State { is_on: state.is_on } }
   if state.counted + 1 >= needed { return State { is_on: not state.is_on } }
   State { is_on: state.is_on, counted: state.counted + 1 }
+}
+
+// A routine's signals. Among a tick's readings, their values follow those that were recorded.
+pub type Signals {
+  pub readonly declared: List<Signal> = [],
+
+  // The position of the first signal among the readings.
+  pub readonly first: Size = 0,
+
+  // Positions in `declared`, with each signal after those that it uses.
+  order: List<u32> = [],
+}
+
+pub fn Signals.empty() -> Signals { Signals {} }
+
+pub fn Signals.new(take declared: List<Signal>, first: Size) -> Signals {
+  var edges = List<(Int, Int)>()
+  for at, signal in declared {
+    for sensor in signal.inputs() {
+      if sensor >= first { edges.push((at, sensor - first)) }
+    }
+  }
+
+  needs = graph.Graph.from_edges(declared.size, edges) else panic("only declared signals are used")
+  order = needs.reverse_toposort() catch _ { fail circular(declared, needs.cycles()) }
+  Signals { declared, first, order }
+}
+
+fn Signal.inputs(self) -> List<Size> {
+  if @off is some(off) {
+    @on.condition.mentioned + off.condition.mentioned
+  } else {
+    @on.condition.mentioned
+  }
+}
+
+// The signals of one cycle have the same number in `cycles`.
+fn circular(declared: [Signal], cycles: [Int?]) -> Mistake {
+  blamed =
+    cycles.find_where(cycle => cycle is not none) else panic("only a cycle prevents an order")
+  var others = List<Text>()
+  for at, signal in declared {
+    if at != blamed and cycles[at] == cycles[blamed] { others.push("`{signal.name}`") }
+  }
+
+  through = if others.is_empty() { "" } else { ", through {others.join(", ")}" }
+  signal = declared[blamed]
+  Mistake { line: signal.line, message: "`{signal.name}` depends on itself{through}" }
+}
+
+// Follows the signals from tick to tick. It's given the readings, and nothing that the tree did.
+pub type Tracker { signals: read Signals, states: List<State> }
+
+pub fn Tracker.new(signals: Signals) -> Tracker {
+  Tracker { signals, states: signals.declared.map(signal => State { is_on: signal.starts_on }) }
+}
+
+// Returns the next tick's readings: those that were recorded, and then each signal's new value.
+pub fn Tracker.tick(edit self, recorded: [F64]) -> List<F64> {
+  require recorded.size == @signals.first
+
+  var readings = copy recorded
+  readings.grow_by(@states.size, 0.0)
+  for at in @signals.order {
+    @states[at] = @signals.declared[at].after(@states[at], readings)
+    readings[recorded.size + at] = if @states[at].is_on { 1.0 } else { 0.0 }
+  }
+
+  readings
 }
 
 type Clause = on | off | starts
