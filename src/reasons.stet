@@ -1,4 +1,4 @@
-// Says why each action started, stopped or waited on a tick.
+// Says why each signal changed on a tick, and why each action started, stopped or waited.
 import ./actions { Ending }
 import ./arbiter { Job, Wait }
 import ./rehearsals { Tick }
@@ -7,16 +7,19 @@ import ./routines { NodeId, Routine }
 // It keeps what it said of the last tick, so that it doesn't say the same on each tick of a wait.
 pub type Narrator {
   routine: read Routine,
+  signals_on: List<Bool>,
   waits: List<Wait> = [],
   skips: Map<NodeId, Ending> = Map(),  // the actions that ended without starting
 }
 
-pub fn Narrator.new(routine: Routine) -> Narrator { Narrator { routine } }
+pub fn Narrator.new(routine: Routine) -> Narrator {
+  Narrator { routine, signals_on: routine.signals.declared.map(signal => signal.starts_on) }
+}
 
-// Returns a sentence for each event of the next tick: stops first, then starts, then waits.
+// Returns a sentence for each event of the next tick: signals first, then stops, starts and waits.
 pub fn Narrator.explain(edit self, tick: Tick) -> List<Text> {
+  var lines = @signal_changes(tick.readings)
   scene = Scene { routine: @routine, tick }
-  var lines = List<Text>()
   for step in tick.steps {
     if step.phase == :stop { lines.push(scene.stop(step.job.node)) }
   }
@@ -49,6 +52,20 @@ pub fn Narrator.explain(edit self, tick: Tick) -> List<Text> {
 
   @waits = tick.waits
   @skips = skips
+  lines
+}
+
+fn Narrator.signal_changes(edit self, readings: [F64]) -> List<Text> {
+  var lines = List<Text>()
+  for at, signal in @routine.signals.declared {
+    is_on = @routine.signals.is_on(at, readings)
+    if is_on != @signals_on[at] {
+      lines.push(signal.explain(is_on, @routine.sensors, readings))
+    }
+
+    @signals_on[at] = is_on
+  }
+
   lines
 }
 

@@ -28,6 +28,22 @@ fn Signal.after(self, state: State, readings: [F64]) -> State {
   State { is_on: state.is_on, counted: state.counted + 1 }
 }
 
+// Says why the signal has turned on, or off, on a tick with these readings.
+pub fn Signal.explain(self, is_on: Bool, sensors: [Sensor], readings: [F64]) -> Text {
+  if is_on { return "{@name} turns on: {@on.explain(sensors, readings)}" }
+  if @off is some(off) { return "{@name} turns off: {off.explain(sensors, readings)}" }
+  "{@name} turns off: {@on.condition.explain(sensors, readings)}"
+}
+
+fn Trigger.explain(self, sensors: [Sensor], readings: [F64]) -> Text {
+  verdict = @condition.explain(sensors, readings)
+  if @ticks == 1 {
+    verdict
+  } else {
+    "{verdict}, for {@ticks.with_noun("tick", "ticks")} in a row"
+  }
+}
+
 // A routine's signals. Among a tick's readings, their values follow those that were recorded.
 pub type Signals {
   pub readonly declared: List<Signal> = [],
@@ -53,6 +69,9 @@ pub fn Signals.new(take declared: List<Signal>, first: Size) -> Signals {
   order = needs.reverse_toposort() catch _ { fail circular(declared, needs.cycles()) }
   Signals { declared, first, order }
 }
+
+// Whether the signal at this position in `declared` is on, by a tick's readings.
+pub fn Signals.is_on(self, at: Size, readings: [F64]) -> Bool { readings[@first + at] != 0.0 }
 
 fn Signal.inputs(self) -> List<Size> {
   if @off is some(off) {
