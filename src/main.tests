@@ -797,3 +797,25 @@ test "a change is told on the first tick, and even if nothing uses the signal" w
     expect ran.stdout == chart
   }, options: "--changes")
 }
+
+test "--timeline has a row for each signal, between the ticks and the tree" with scenarios {
+  timeline = """
+    tick                1
+    signal ready        xxxxx+++x
+    signal at_speed     xxxxx+++x
+    parallel any: shot  ########+
+      do spin           ########!
+      sequence: fire    ########+
+        do hold         #####++++
+        do feed         .....~##+
+
+    # running   ~ waiting   ! interrupted   + true or done   x false or failed   . not reached
+
+    The routine succeeded at tick 9.
+    The readings go on to tick 12. To start the tree over, put it under `repeat`.
+
+    """
+  rehearse(shoot_when_ready, spinning_up, ran => {
+    expect ran == CommandResult { stdout: timeline }
+  }, options: "--timeline")
+}

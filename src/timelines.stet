@@ -1,7 +1,8 @@
-// The timeline: the tree down the side and the ticks across, with one mark for each line and tick.
+// The timeline: the signals and the tree down the side, and a mark for each of them on each tick.
 import unicode
 import ./rehearsals { Tick }
 import ./routines { NodeId, Routine }
+import ./signals { Signals }
 
 const ticks_per_page = 50
 const ticks_per_label = 10
@@ -10,31 +11,37 @@ pub const legend: Str =
   "# running   ~ waiting   ! interrupted   + true or done   x false or failed   . not reached\n"
 
 pub type Timeline {
+  signals: read Signals,
   labels: List<Text>,
   width: Int,
 
-  // The page that's being filled: its ticks, and a row of marks for each node.
+  // The page that's being filled: its ticks, and a row of marks for each signal and then each node.
   ticks: List<Int> = [],
   rows: List<Text>,
 }
 
 pub fn Timeline.new(routine: Routine) -> Timeline {
-  var depths = List<Size>(), labels = List<Text>(), width = 0
+  var labels = routine.signals.declared.map(signal => "signal {signal.name}")
+  var depths = List<Size>(), width = 0
   for node in routine.nodes {
     depth = if node.parent is some(parent) { depths[parent] + 1 } else { 0 }
-    label = "  ".repeat(depth) + node.text
-    width = max(width, unicode.display_width(label))
     depths.push(depth)
-    labels.push(label)
+    labels.push("  ".repeat(depth) + node.text)
   }
 
-  Timeline { labels, width, rows: List<Text>.filled(labels.size, "") }
+  for label in labels { width = max(width, unicode.display_width(label)) }
+  Timeline { signals: routine.signals, labels, width, rows: List<Text>.filled(labels.size, "") }
 }
 
 // Returns a page if this tick fills it, and otherwise nothing.
 pub fn Timeline.add(edit self, tick: Tick) -> Text {
   @ticks.push(tick.number)
-  for id, edit row in @rows { row.add(mark(tick, id)) }
+  count = @signals.declared.size
+  for at in 0..count {
+    @rows[at].add(if @signals.is_on(at, tick.readings) { "+" } else { "x" })
+  }
+
+  for id, edit row in @rows[count..] { row.add(mark(tick, id)) }
   if @ticks.size == ticks_per_page { @take_page() } else { "" }
 }
 
@@ -42,7 +49,7 @@ pub fn Timeline.add(edit self, tick: Tick) -> Text {
 pub fn Timeline.take_page(edit self) -> Text {
   if @ticks.is_empty() { return "" }
   var page = @line("tick", ruler(@ticks))
-  for id, row in @rows { page.add(@line(@labels[id], row)) }
+  for at, row in @rows { page.add(@line(@labels[at], row)) }
   @ticks.clear()
   for edit row in @rows { row.clear() }
   page + "\n"

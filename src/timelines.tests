@@ -56,3 +56,16 @@ test "a page begins with none of the last page's marks, and its numbers don't to
 
     """
 }
+
+test "a signal's row is on every page, and its label may be the widest" {
+  routine = routines.parse("switch x\nsignal held_down\n on x for 52\naction a\ntree\n do a")
+  var timeline = Timeline.new(routine)
+  for tick in fixtures.ticks_of(routine, "x ".repeat(53)) { _ = timeline.add(tick) }
+  expect timeline.take_page() == """
+    tick              51
+    signal held_down  x++
+    do a              ###
+
+
+    """
+}
