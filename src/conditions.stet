@@ -73,8 +73,15 @@ pub fn is_keyword(name: Str) -> Bool { name == "and" or name == "or" or name == 
 // Reads the rest of a line as a condition.
 pub fn parse(take words: Words, sensors: [Sensor]) -> Condition {
   condition = eat(edit words, sensors)
+  refuse_count(words)
   words.expect_end()
   condition
+}
+
+fn refuse_count(take words: Words) {
+  if words.eat_keyword("for") {
+    fail words.mistake("`for` can only end a signal's `on` or `off` line: use a `signal` here")
+  }
 }
 
 // Reads a condition, and leaves what follows it. `not` binds tightest, then `and`, then `or`.
@@ -107,6 +114,7 @@ fn Parser.term(edit self, depth: Int) -> Logic {
   if @words.eat_keyword("not") { return :opposite(@term(depth + 1)) }
   if not @words.eat_symbol("(") { return @comparison() }
   inner = @alternatives(depth + 1)
+  refuse_count(@words)
   if not @words.eat_symbol(")") { fail @words.expected("`)`") }
   inner
 }

@@ -56,3 +56,10 @@ test "nesting has a limit" {
   expect condition(each("(", "not ").repeat(501) + "a") fails Mistake { line: 7, .. }
   expect mistake_in("(".repeat(100_000)) == "this is nested more than 500 levels deep"
 }
+
+test "a count after a condition says to use a signal" {
+  text =
+    each("a for 2 ticks", "left < 3 for 2", "a for", "a for 2 and note", "not (a for 2) or note")
+  expect mistake_in(text) == "`for` can only end a signal's `on` or `off` line: use a `signal` here"
+  expect mistake_in("a forever") == "expected the end of the line, but found `forever`"
+}

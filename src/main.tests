@@ -819,3 +819,28 @@ test "--timeline has a row for each signal, between the ticks and the tree" with
     expect ran == CommandResult { stdout: timeline }
   }, options: "--timeline")
 }
+
+test "`for` in an action or in the tree is a mistake that says to use a signal" with scenarios {
+  routine = """
+    mechanism drive
+    sensor range
+    action cruise
+      needs drive
+      run drive = 0.6
+      until range < 30 for 2 ticks
+    tree
+      do cruise
+    """
+  (written, line) = each(
+    (routine, 6),
+    (routine.replace("until", "fail if"), 6),
+    (routine.replace("until", "#").replace("do cruise", "if range < 30 for 2 ticks"), 8),
+  )
+  rehearse(written, "tick,range\n1,80\n3,20\n", ran => {
+    expect ran == CommandResult {
+      exit_code: 1,
+      stderr: "rehearse: a.tree:{line}: `for` can only end a signal's `on` or `off` line: use a "
+        + "`signal` here\n",
+    }
+  })
+}
