@@ -13,7 +13,7 @@ import ./timelines { Timeline }
 
 // Runs a robot's behavior tree against recorded sensor readings, and charts each tick.
 data Options {
-  routine: cli.File,   // the mechanisms, sensors, actions and tree
+  routine: cli.File,   // the mechanisms, sensors, signals, actions and tree
   readings: cli.File,  // a CSV file, with a tick column and a column for each sensor
   changes: Bool,       // leave out each tick that's the same as the one before
   timeline: Bool,      // draw the tree beside its ticks, in place of the chart

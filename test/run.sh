@@ -60,6 +60,21 @@ printf 'tick,bumper\n1700000000000,0\n1700001000000,1\n' > gap.csv
 "$PROGRAM" patrol.tree gap.csv --changes > out
 expect_count 1 '^1700001000000  0 patrol (stop)'
 
+# A chain of 3,000 signals, each of which uses the next, and a count as long as the longest gap.
+awk 'BEGIN {
+  print "switch bumper\naction idle\n until s1\ntree\n do idle"
+  for (i = 1; i < 3000; i++) print "signal s" i "\n on s" (i + 1)
+  print "signal s3000\n on bumper for 1000"
+}' > chain.tree
+printf 'tick,bumper\n1,1\n2000,\n' > held.csv
+"$PROGRAM" chain.tree held.csv --changes > out
+expect_count 3000 ' turns on: '
+expect_count 1 'The routine succeeded at tick 1000'
+printf 'switch bumper\nsignal calm\n on not bumper for 1000000\ntree\n repeat\n  if calm\n' > calm.tree
+"$PROGRAM" calm.tree gap.csv --changes > out
+expect_count 1 '^1700000999999 '
+expect_count 1 'calm turns on: .*, for 1,000,000 ticks in a row'
+
 # A mistake prints no chart.
 code=0
 "$PROGRAM" patrol.tree long.csv > out 2> err || code=$?
