@@ -1,4 +1,6 @@
 // Conditions on sensor readings, such as `distance < 20 and not bumper`.
+part proofs/conditions
+
 import ./source { Words }
 
 // A switch is a sensor that reads true or false, which a list of readings holds as 1 or 0.
@@ -47,6 +49,8 @@ type Logic =
   | any_of(List<Logic>)
 
 fn Logic.holds(self, readings: [F64]) -> Bool {
+  claim result == @is_true(readings)
+
   match self {
     :switch(sensor) => readings[sensor] != 0.0
     :compare(left, relation, right) => relation.holds(left.value(readings), right.value(readings))
@@ -56,7 +60,35 @@ fn Logic.holds(self, readings: [F64]) -> Bool {
   }
 }
 
+// Adds the sensors that it reads, in the order that they're written.
+fn Logic.mention(self, edit sensors: List<Size>) {
+  claim every sensor: Size {
+    if (old sensors).has(sensor) or @reads(sensor) { sensors.has(sensor) }
+  }
+
+  match self {
+    :switch(sensor) => sensors.push_unique(sensor)
+    :compare(left, _, right) => {
+      if left is :sensor(sensor) { sensors.push_unique(sensor) }
+      if right is :sensor(sensor) { sensors.push_unique(sensor) }
+    }
+    :opposite(inner) => inner.mention(edit sensors)
+    :all_of(parts) | :any_of(parts) => for at, part in parts {
+      invariant every sensor: Size {
+        if (old sensors).has(sensor) or any done in parts[..at] { done.reads(sensor) } {
+          sensors.has(sensor)
+        }
+      }
+
+      part.mention(edit sensors)
+    }
+  }
+}
+
 pub type Condition { pub readonly text: Text, logic: Logic, pub readonly mentioned: List<Size> }
+  claim every sensor: Size {
+    if @logic.reads(sensor) { @mentioned.has(sensor) }
+  }
 
 pub fn Condition.holds(self, readings: [F64]) -> Bool { @logic.holds(readings) }
 
@@ -92,10 +124,12 @@ pub fn eat(edit words: Words, sensors: [Sensor]) -> Condition {
   var parser = Parser { words, sensors }
   logic = parser.alternatives(0)
   words = parser.words
-  Condition { text: whole.trim_suffix(words.rest()).trim_end(), logic, mentioned: parser.mentioned }
+  var mentioned = List<Size>()
+  logic.mention(edit mentioned)
+  Condition { text: whole.trim_suffix(words.rest()).trim_end(), logic, mentioned }
 }
 
-type Parser { words: Words, sensors: [Sensor], mentioned: List<Size> = [] }
+type Parser { words: Words, sensors: [Sensor] }
 
 fn Parser.alternatives(edit self, depth: Int) -> Logic {
   var parts: List<Logic> = [@requirements(depth)]
@@ -143,7 +177,5 @@ fn Parser.switch_in(self, operand: Operand) -> Size? {
 fn Parser.operand(edit self) -> Operand {
   if not @words.is_at_name() { return :number(@words.number("a sensor or a number")) }
   name = @words.name("a sensor")
-  sensor = @words.look_up(name, "sensor", @sensors.map(known => known.name))
-  @mentioned.push_unique(sensor)
-  :sensor(sensor)
+  :sensor(@words.look_up(name, "sensor", @sensors.map(known => known.name)))
 }
