@@ -1,4 +1,6 @@
 // Signals: switches that are worked out from the readings, so that jitter doesn't shake the robot.
+part proofs/signals
+
 import graph
 import ./actions { Ticks }
 import ./conditions { Condition, Sensor }
@@ -14,6 +16,8 @@ data State { is_on: Bool, counted: Int = 0 }
 
 // Returns the state after a tick with these readings.
 fn Signal.after(self, state: State, readings: [F64]) -> State {
+  claim @may_become(state, result, readings)
+
   is_held_on = @on.condition.holds(readings)
   (counts, needed) = if not state.is_on {
     (is_held_on, Int(@on.ticks))
@@ -54,20 +58,48 @@ pub type Signals {
   // Positions in `declared`, with each signal after those that it uses.
   order: List<u32> = [],
 }
+  claim lists_each_once(@order, @declared.size)
+  claim puts_inputs_first(@order, @declared, @first)
 
 pub fn Signals.empty() -> Signals { Signals {} }
 
 pub fn Signals.new(take declared: List<Signal>, first: Size) -> Signals {
+  edges = dependencies(declared, first)
+  needs = graph.Graph.from_edges(declared.size, edges) else panic("only declared signals are used")
+  order = needs.reverse_toposort() catch _ { fail circular(declared, needs.cycles()) }
+  proof has_no_repeats(order)
+  Signals { declared, first, order }
+}
+
+// Returns a pair of positions for each use of one signal by another, with the user's first.
+fn dependencies(declared: [Signal], first: Size) -> List<(Int, Int)> {
+  claim every at, signal in declared {
+    every sensor: Size {
+      if sensor >= first and signal.reads(sensor) { result.has((at, sensor - first)) }
+    }
+  }
+
   var edges = List<(Int, Int)>()
   for at, signal in declared {
-    for sensor in signal.inputs() {
+    invariant every done in 0..at {
+      every sensor: Size {
+        if sensor >= first and declared[done].reads(sensor) { edges.has((done, sensor - first)) }
+      }
+    }
+
+    spec earlier = edges
+    inputs = signal.inputs()
+    for count, sensor in inputs {
+      invariant every edge in earlier { edges.has(edge) }
+      invariant every done in inputs[..count] {
+        if done >= first { edges.has((at, done - first)) }
+      }
+
       if sensor >= first { edges.push((at, sensor - first)) }
     }
   }
 
-  needs = graph.Graph.from_edges(declared.size, edges) else panic("only declared signals are used")
-  order = needs.reverse_toposort() catch _ { fail circular(declared, needs.cycles()) }
-  Signals { declared, first, order }
+  edges
 }
 
 // Whether the signal at this position in `declared` is on, by a tick's readings.
@@ -96,23 +128,77 @@ fn circular(declared: [Signal], cycles: [Int?]) -> Mistake {
 }
 
 // Follows the signals from tick to tick. It's given the readings, and nothing that the tree did.
-pub type Tracker { signals: read Signals, states: List<State> }
+pub type Tracker {
+  signals: read Signals,
+  states: List<State>,
+  past: ProofOnly<List<List<F64>>> = proof_only([]),  // what `tick` has returned so far
+}
+  claim @states.size == @signals.declared.size and every at, state in @states {
+    signal = @signals.declared[at]
+    state.counted == signal.run_toward(not state.is_on, @past)
+      and state.counted < signal.ticks_to_turn(not state.is_on)
+  }
 
 pub fn Tracker.new(signals: Signals) -> Tracker {
+  claim identical(result.signals, signals) and result.past.is_empty()
+  claim every at, signal in signals.declared { result.states[at].is_on == signal.starts_on }
+
   Tracker { signals, states: signals.declared.map(signal => State { is_on: signal.starts_on }) }
 }
 
 // Returns the next tick's readings: those that were recorded, and then each signal's new value.
 pub fn Tracker.tick(edit self, recorded: [F64]) -> List<F64> {
   require recorded.size == @signals.first
+  claim identical(@signals, old @signals)
+  claim result.size == recorded.size + @states.size
+  claim every at, reading in recorded { identical(result[at], reading) }
+  claim every at, state in @states { @signals.is_on(at, result) == state.is_on }
+  claim identical(@past, old @past + [result])
+
+  // A signal changes on just the tick that completes a count in a row. That goes by the readings
+  // that are returned, so each signal has seen the others' new values.
+  claim every at, signal in @signals.declared {
+    other = not (old @states)[at].is_on
+    (@states[at].is_on == other) == (signal.run_toward(other, @past) == signal.ticks_to_turn(other))
+  }
+
+  // An alarm is never dropped while its cause lasts, nor raised without one.
+  claim every at, signal in @signals.declared {
+    if @states[at].is_on != (old @states)[at].is_on {
+      @states[at].is_on == signal.on.condition.is_true(result)
+    }
+  }
 
   var readings = copy recorded
   readings.grow_by(@states.size, 0.0)
-  for at in @signals.order {
+  for step, at in @signals.order {
+    invariant readings.size == recorded.size + @states.size
+      and @states.size == @signals.declared.size
+    invariant every i, reading in recorded { identical(readings[i], reading) }
+    invariant every i in step..@signals.order.size {
+      @states[@signals.order[i]] == (old @states)[@signals.order[i]]
+    }
+
+    invariant every i in 0..step {
+      done = @signals.order[i]
+      @signals.declared[done].may_become((old @states)[done], @states[done], readings)
+        and (readings[recorded.size + done] != 0.0) == @states[done].is_on
+    }
+
+    spec before = readings
     @states[at] = @signals.declared[at].after(@states[at], readings)
     readings[recorded.size + at] = if @states[at].is_on { 1.0 } else { 0.0 }
+
+    // Neither this signal nor an earlier one uses the value that was just stored.
+    prove every i in 0..=step {
+      done = @signals.order[i]
+      @signals.declared[done].may_become((old @states)[done], @states[done], readings)
+    } by {
+      ignores(@signals.declared[@signals.order[i]], before, readings, recorded.size + at)
+    }
   }
 
+  @past = proof_only(@past + [readings])
   readings
 }
 
