@@ -56,8 +56,24 @@ pub fn Narrator.explain(edit self, tick: Tick) -> List<Text> {
 }
 
 fn Narrator.signal_changes(edit self, readings: [F64]) -> List<Text> {
+  // Each signal whose value isn't the last tick's has its sentence.
+  claim identical(@routine, old @routine) and every at, signal in @routine.signals.declared {
+    is_on = @routine.signals.is_on(at, readings)
+    @signals_on[at] == is_on
+      and (is_on == (old @signals_on)[at]
+        or result.has(signal.explain(is_on, @routine.sensors, readings)))
+  }
+
   var lines = List<Text>()
   for at, signal in @routine.signals.declared {
+    invariant every later in at..@signals_on.size { @signals_on[later] == (old @signals_on)[later] }
+    invariant every done in 0..at {
+      is_on = @routine.signals.is_on(done, readings)
+      @signals_on[done] == is_on
+        and (is_on == (old @signals_on)[done]
+          or lines.has(@routine.signals.declared[done].explain(is_on, @routine.sensors, readings)))
+    }
+
     is_on = @routine.signals.is_on(at, readings)
     if is_on != @signals_on[at] {
       lines.push(signal.explain(is_on, @routine.sensors, readings))
