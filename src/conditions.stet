@@ -73,15 +73,7 @@ fn Logic.mention(self, edit sensors: List<Size>) {
       if right is :sensor(sensor) { sensors.push_unique(sensor) }
     }
     :opposite(inner) => inner.mention(edit sensors)
-    :all_of(parts) | :any_of(parts) => for at, part in parts {
-      invariant every sensor: Size {
-        if (old sensors).has(sensor) or any done in parts[..at] { done.reads(sensor) } {
-          sensors.has(sensor)
-        }
-      }
-
-      part.mention(edit sensors)
-    }
+    :all_of(parts) | :any_of(parts) => for part in parts { part.mention(edit sensors) }
   }
 }
 

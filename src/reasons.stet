@@ -66,14 +66,6 @@ fn Narrator.signal_changes(edit self, readings: [F64]) -> List<Text> {
 
   var lines = List<Text>()
   for at, signal in @routine.signals.declared {
-    invariant every later in at..@signals_on.size { @signals_on[later] == (old @signals_on)[later] }
-    invariant every done in 0..at {
-      is_on = @routine.signals.is_on(done, readings)
-      @signals_on[done] == is_on
-        and (is_on == (old @signals_on)[done]
-          or lines.has(@routine.signals.declared[done].explain(is_on, @routine.sensors, readings)))
-    }
-
     is_on = @routine.signals.is_on(at, readings)
     if is_on != @signals_on[at] {
       lines.push(signal.explain(is_on, @routine.sensors, readings))

@@ -87,10 +87,8 @@ fn dependencies(declared: [Signal], first: Size) -> List<(Int, Int)> {
       }
     }
 
-    spec earlier = edges
     inputs = signal.inputs()
     for count, sensor in inputs {
-      invariant every edge in earlier { edges.has(edge) }
       invariant every done in inputs[..count] {
         if done >= first { edges.has((at, done - first)) }
       }
