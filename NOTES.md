@@ -74,8 +74,8 @@
   one. A count is worded as an action's is, as in `for 1,500 ticks in a row`.
 - A signal that depends on itself is a mistake at the `signal` line of the first declared that does.
   One that only uses such a signal isn't blamed.
-- `for` can only end a signal's `on` or `off` line. After any other condition, or inside parentheses,
-  it's a mistake that says to use a `signal`. It isn't reserved, so a sensor may be named `for`.
+- `for` can only end a signal's `on` or `off` line. After any other condition, or inside
+  parentheses, it's a mistake that says to use a `signal`. A sensor may still be named `for`.
 - A switch's reading is true, false, 1 or 0, in any case. A tick is a whole number from 0 up. Every
   sensor needs a reading in the first row.
 - `tick` and each sensor have just one column, but ignored columns may share a name. A row needs a
