@@ -1,5 +1,13 @@
 # Notes
 
+## Open questions about the spec
+- **Should a signal read a zeroed sensor from its zero?** The ticket for `zero` says that conditions
+  "anywhere in the routine" do, but rule 9 says that a signal never depends on what the tree did,
+  and the ticket doesn't name that rule. So rule 9 is kept: a signal's `on` and `off` lines read the
+  recorded values, and its line in the chart shows those. After `zero encoder`, a signal with
+  `on encoder >= 100` may then be on while `if encoder >= 100` is false. To have signals follow the
+  zero, rule 9 has to be changed.
+
 ## Rules that must always hold
 1. Two actions never control the same mechanism in one tick.
 2. An interrupted action runs its stop step exactly once, before its replacement starts.
@@ -15,6 +23,8 @@
 9. A signal depends only on the readings so far, never on what the tree did. A recorded switch with
    the same values would start and stop every action on the same ticks.
 10. A signal changes exactly when its rule says, and never without the chart saying why.
+11. A sensor is zeroed exactly when an action that lists it starts, and never without the chart
+    saying so.
 
 ## Other rules
 - A stop step counts as controlling its mechanisms. So a replacement that needs one of them starts
@@ -76,6 +86,13 @@
   One that only uses such a signal isn't blamed.
 - `for` can only end a signal's `on` or `off` line. After any other condition, or inside
   parentheses, it's a mistake that says to use a `signal`. A sensor may still be named `for`.
+- An action that's waiting, or that was interrupted and hasn't started again, isn't running. So its
+  own `until` and `fail if` read its `zero` sensors as 0, even where that ends it without starting.
+  On the tick of its stop step, they read what the tree does.
+- A sensor has one zero, which the whole routine shares. So an action that zeroes it also moves it
+  for another that's running. If several zero it on one tick, each gets its line in the chart.
+- A reading has about 15 significant digits, so a larger one's difference from its zero isn't exact
+  to six places. A difference that's just halfway between two millionths may be rounded either way.
 - A switch's reading is true, false, 1 or 0, in any case. A tick is a whole number from 0 up. Every
   sensor needs a reading in the first row.
 - `tick` and each sensor have just one column, but ignored columns may share a name. A row needs a
