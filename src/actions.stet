@@ -11,6 +11,7 @@ pub data Motor { mechanism: Size, run: F64 = 0.0, stop: F64 = 0.0 }
 pub data Action {
   name: Text,
   motors: List<Motor> = [],
+  zeroes: List<Size> = [],  // positions among the routine's sensors, as they're listed
   fail_if: Condition? = none,
   until: Condition? = none,
   takes: Ticks? = none,
@@ -39,7 +40,7 @@ pub fn Action.ending(self, ticks_run: Int, readings: [F64]) -> Ending? {
   none
 }
 
-type Clause = needs | run | stop | until | takes | fail_if | timeout
+type Clause = needs | run | stop | zero | until | takes | fail_if | timeout
 
 // Reads the lines under `action NAME`, which may come in any order.
 pub fn parse(name: Str, lines: [Block], mechanisms: [Text], sensors: [Sensor]) -> Action {
@@ -66,6 +67,7 @@ pub fn parse(name: Str, lines: [Block], mechanisms: [Text], sensors: [Sensor]) -
         parse_commands(words, mechanisms, edit action, (edit motor, value) => motor.run = value)
       :stop =>
         parse_commands(words, mechanisms, edit action, (edit motor, value) => motor.stop = value)
+      :zero => action.zeroes = parse_zeroes(words, sensors)
       :until => action.until = conditions.parse(words, sensors)
       :fail_if => action.fail_if = conditions.parse(words, sensors)
       :takes => action.takes = parse_ticks(words)
@@ -86,7 +88,7 @@ fn eat_clause(edit words: Words) -> Clause {
     if clause != :fail_if and words.eat_keyword(clause.name) { return clause }
   }
 
-  fail words.expected("`needs`, `run`, `stop`, `until`, `takes`, `fail if` or `timeout`")
+  fail words.expected("`needs`, `run`, `stop`, `zero`, `until`, `takes`, `fail if` or `timeout`")
 }
 
 fn parse_needs(take words: Words, mechanisms: [Text]) -> List<Motor> {
@@ -99,6 +101,23 @@ fn parse_needs(take words: Words, mechanisms: [Text]) -> List<Motor> {
 
   words.expect_end()
   motors
+}
+
+fn parse_zeroes(take words: Words, sensors: [Sensor]) -> List<Size> {
+  names = sensors.map(sensor => sensor.name)
+  var zeroes = List<Size>()
+  for name in words.names("a sensor") {
+    sensor = words.look_up(name, "sensor", names)
+    if sensors[sensor].is_switch {
+      fail words.mistake("`{name}` doesn't read a number, so it can't be zeroed")
+    }
+
+    if zeroes.has(sensor) { fail named_twice(words, name) }
+    zeroes.push(sensor)
+  }
+
+  words.expect_end()
+  zeroes
 }
 
 // Reads a list such as `left = 0.5, right = -0.5`.

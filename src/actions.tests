@@ -3,6 +3,8 @@ const declared_mechanisms: List<Text> = ["drive", "arm", "claw"]
 const declared_sensors: List<Sensor> = [
   Sensor { name: "there", is_switch: true },
   Sensor { name: "stuck", is_switch: true },
+  Sensor { name: "left", is_switch: false },
+  Sensor { name: "zero", is_switch: false },
 ]
 
 fn action_of(text: Str) -> Action {
@@ -60,4 +62,21 @@ test "mistakes in an action" {
   count = each("0", "-1", "1.5", "2 seconds", "99999999999999999999")
   expect mistake_in("takes {count}")
     == "1: expected a whole number of ticks, from 1 up, but found `{count}`"
+}
+
+test "the sensors to zero are kept in the order that they're listed" {
+  expect action_of("zero zero,left").zeroes == [3, 2]
+  expect action_of("until zero > 1").zeroes.is_empty()
+}
+
+test "mistakes in a zero line" {
+  expect mistake_in("zero") == "1: expected a sensor, but found the end of the line"
+  expect mistake_in("zero left,") == "1: expected a sensor, but found the end of the line"
+  expect mistake_in("zero left zero") == "1: expected the end of the line, but found `zero`"
+  expect mistake_in("zero left = 3") == "1: expected the end of the line, but found `= 3`"
+  expect mistake_in("zero left, zero, left") == "1: `left` is named twice"
+  expect mistake_in("zero stuck") == "1: `stuck` doesn't read a number, so it can't be zeroed"
+  expect mistake_in("zero drive")
+    == "1: there's no sensor named `drive` (the routine declares there, stuck, left, zero)"
+  expect mistake_in("zero left\nzero zero") == "2: `go` already has such a line, at line 1"
 }

@@ -844,3 +844,46 @@ test "`for` in an action or in the tree is a mistake that says to use a signal" 
     }
   })
 }
+
+test "zeroing a switch or a signal is a mistake at the zero line" with scenarios {
+  routine = """
+    mechanism drive
+    sensor encoder
+    switch bumper
+    action leg
+      needs drive
+      zero encoder, bumper
+    tree
+      do leg
+    """
+  declaration = each("switch bumper", "signal bumper\n on encoder > 1")
+  line = 5 + declaration.lines().size
+  rehearse(
+    routine.replace("switch bumper", declaration),
+    "tick,encoder,bumper\n1,0,false\n",
+    ran => {
+      expect ran == CommandResult {
+        exit_code: 1,
+        stderr: "rehearse: a.tree:{line}: `bumper` doesn't read a number, so it can't be zeroed\n",
+      }
+    },
+  )
+}
+
+test "a second zero line is a mistake" with scenarios {
+  routine = """
+    sensor encoder, heading
+    action reset
+      zero encoder
+      takes 1 tick
+      zero heading
+    tree
+      do reset
+    """
+  rehearse(routine, "tick,encoder,heading\n1,0,0\n", ran => {
+    expect ran == CommandResult {
+      exit_code: 1,
+      stderr: "rehearse: a.tree:5: `reset` already has such a line, at line 3\n",
+    }
+  })
+}
