@@ -887,3 +887,81 @@ test "a second zero line is a mistake" with scenarios {
     }
   })
 }
+
+test "a zero outlasts its action and an interruption" with scenarios {
+  routine = """
+    mechanism drive
+    sensor encoder
+    switch bumper
+    action reset
+      zero encoder
+      takes 1 tick
+    action leg
+      needs drive
+      run drive = 0.6
+      until encoder >= 100
+    action pause
+    tree
+      fallback: top
+        sequence: guard
+          if bumper
+          do pause
+        sequence remember: auto
+          do reset
+          do leg
+    """
+  readings = "tick,encoder,bumper\n1,500,false\n3,560,true\n5,565,false\n7,600,\n9,665,\n"
+  chart = """
+    tick  drive         running
+       1  -             top > auto > reset
+            * reset starts: the routine begins; `bumper` is false
+            * reset zeroes encoder: the recording has 500
+       2  0.6 leg       top > auto > leg
+            * reset is done: it ran its 1 tick
+            * leg starts: reset is done
+       3  0 leg (stop)  top > guard > pause
+            * leg is interrupted: `bumper` is true, so guard takes priority
+            * pause starts: `bumper` is true
+       4  -             top > guard > pause
+       5  0.6 leg       top > auto > leg
+            * pause is interrupted: `bumper` is false, so guard fails
+            * leg starts: `bumper` is false; auto resumes at step 2
+       7  0 leg (stop)  -
+            * leg is done: `encoder >= 100` is true (encoder = 100)
+
+    The routine succeeded at tick 7.
+    The readings go on to tick 9. To start the tree over, put it under `repeat`.
+
+    """
+  rehearse(routine, readings, ran => {
+    expect ran == CommandResult { stdout: chart }
+  }, options: "--changes")
+}
+
+test "a signal reads the recording, whatever has been zeroed" with scenarios {
+  routine = """
+    sensor encoder
+    signal far
+      on encoder >= 600
+    action leg
+      zero encoder
+      until far and encoder >= 0
+    tree
+      do leg
+    """
+  chart = """
+    tick  running
+       1  leg
+            * leg starts: the routine begins
+            * leg zeroes encoder: the recording has 500
+       3  -
+            * far turns on: `encoder >= 600` is true (encoder = 610)
+            * leg is done: `far and encoder >= 0` is true (far = true, encoder = 110)
+
+    The routine succeeded at tick 3.
+
+    """
+  rehearse(routine, "tick,encoder\n1,500\n3,610\n", ran => {
+    expect ran == CommandResult { stdout: chart }
+  }, options: "--changes")
+}

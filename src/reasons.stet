@@ -1,4 +1,5 @@
-// Says why each signal changed on a tick, and why each action started, stopped or waited.
+// Says why each signal changed on a tick, why each action started, stopped or waited, and which
+// sensors were zeroed.
 import ./actions { Ending }
 import ./arbiter { Job, Wait }
 import ./rehearsals { Tick }
@@ -18,7 +19,7 @@ pub fn Narrator.new(routine: Routine) -> Narrator {
 
 // Returns a sentence for each event of the next tick: signals first, then stops, starts and waits.
 pub fn Narrator.explain(edit self, tick: Tick) -> List<Text> {
-  var lines = @signal_changes(tick.readings)
+  var lines = @signal_changes(tick.recorded)
   scene = Scene { routine: @routine, tick }
   for step in tick.steps {
     if step.phase == :stop { lines.push(scene.stop(step.job.node)) }
@@ -38,7 +39,10 @@ pub fn Narrator.explain(edit self, tick: Tick) -> List<Text> {
   }
 
   for step in tick.steps {
-    if step.phase == :start { lines.push(scene.start(step.job)) }
+    if step.phase != :start { continue }
+    id = step.job.node
+    lines.push(scene.start(step.job))
+    lines.append(@routine.action_at(id).zeroes.map(sensor => scene.zeroing(id, sensor)))
   }
 
   for wait in tick.waits {
@@ -110,6 +114,11 @@ fn Scene.start(self, job: Job) -> Text {
   }
 
   "{@name(job.node)} starts: {reason}"
+}
+
+fn Scene.zeroing(self, id: NodeId, sensor: Size) -> Text {
+  name = @routine.sensors[sensor].name
+  "{@name(id)} zeroes {name}: the recording has {@tick.recorded[sensor]}"
 }
 
 fn Scene.why_ended(self, id: NodeId, ending: Ending) -> Text {

@@ -5,10 +5,16 @@ import ./routines { NodeId, Routine }
 import ./scripts { Script }
 import ./signals { Tracker }
 import ./walks { Endings, Memory, Status, Statuses, Walk }
+import ./zeros { Zeros }
 
 // All that happened on one tick.
 pub data Tick {
   number: Int,
+
+  // Each sensor's recorded value, and then each signal's value. No zero affects these.
+  recorded: List<F64>,
+
+  // The same as the tree reads them, with each sensor that has been zeroed counted from its zero.
   readings: List<F64>,
 
   // What the tick began with.
@@ -38,6 +44,7 @@ pub type Rehearsal {
   routine: read Routine,
   memory: Memory = Memory {},
   arbiter: Arbiter = Arbiter.new(),
+  zeros: Zeros = Zeros.new(),
 }
   claim every job in @arbiter.running { is_job_of(@routine, job) }
 
@@ -101,7 +108,7 @@ pub fn Rehearsal.new(routine: Routine) -> Rehearsal {
   Rehearsal { routine }
 }
 
-pub fn Rehearsal.tick(edit self, number: Int, readings: [F64]) -> Tick {
+pub fn Rehearsal.tick(edit self, number: Int, recorded: [F64]) -> Tick {
   claim identical(@routine, old @routine) and identical(result.memory, old @memory)
 
   // Two actions never control the same mechanism in one tick.
@@ -151,7 +158,7 @@ pub fn Rehearsal.tick(edit self, number: Int, readings: [F64]) -> Tick {
   // A plain sequence rechecks its conditions, and a remembering one resumes at its place.
   claim every id, _ in result.statuses {
     walks.has_way_in(@routine, result.statuses, id)
-      and Walk { routine: @routine, memory: result.memory, readings }.follows_rule(
+      and Walk { routine: @routine, memory: result.memory, readings: result.readings }.follows_rule(
         result.statuses, id,
       )
   }
@@ -169,6 +176,7 @@ pub fn Rehearsal.tick(edit self, number: Int, readings: [F64]) -> Tick {
     }
   }
 
+  readings = @zeros.readings(recorded)
   walk = Walk { routine: @routine, memory: @memory, readings }
 
   // A running action may end by itself on the tick that the tree leaves it. It isn't interrupted.
@@ -254,8 +262,10 @@ pub fn Rehearsal.tick(edit self, number: Int, readings: [F64]) -> Tick {
     next.ticks_run[job.node] = (@memory.ticks_run.get(job.node) else 0) + 1
   }
 
+  @zeros.update(@routine, steps, recorded)
   waits = arbiter.waits(wanted, steps)
-  Tick { number, readings, memory: replace(edit @memory, next), statuses, endings, steps, waits }
+  memory = replace(edit @memory, next)
+  Tick { number, recorded, readings, memory, statuses, endings, steps, waits }
 }
 
 fn job_at(routine: Routine, node: NodeId) -> Job {
