@@ -31,8 +31,25 @@ pub table Ending | is_success: Bool {
   timed_out      | false
 }
 
+// Returns what the action's own conditions read on a tick with these readings. Until it's running,
+// the sensors that it zeroes read 0, so that an earlier distance can't end it before it starts.
+pub fn Action.own_readings(self, ticks_run: Int, readings: [F64]) -> List<F64> {
+  var own = copy readings
+  if ticks_run == 0 {
+    for sensor in @zeroes { own[sensor] = 0.0 }
+  }
+
+  own
+}
+
 // Returns how the action ends on a tick with these readings, or none if it has more to do.
 pub fn Action.ending(self, ticks_run: Int, readings: [F64]) -> Ending? {
+  // Most actions zero nothing, and so need no copy of the readings.
+  if @zeroes.is_empty() { return @ending_by(ticks_run, readings) }
+  @ending_by(ticks_run, @own_readings(ticks_run, readings))
+}
+
+fn Action.ending_by(self, ticks_run: Int, readings: [F64]) -> Ending? {
   if @fail_if is some(danger) and danger.holds(readings) { return :gave_up }
   if @until is some(goal) and goal.holds(readings) { return :reached_goal }
   if @takes is some(ticks) and ticks_run >= ticks { return :took_its_ticks }

@@ -40,6 +40,15 @@ test "when endings tie, fail if comes first and timeout last" {
   expect action.ending(1, [0.0, 0.0]) is none
 }
 
+test "until it's running, an action reads the sensors that it zeroes as 0, and no others" {
+  action = action_of("zero left\nuntil left >= 100\nfail if left < 0 or zero > 5")
+  expect action.ending(0, [0.0, 0.0, each(500.0, -500.0), 0.0]) is none
+  expect action.ending(1, [0.0, 0.0, 500.0, 0.0]) == :reached_goal
+  expect action.ending(1, [0.0, 0.0, -500.0, 0.0]) == :gave_up
+  expect action.ending(0, [0.0, 0.0, 500.0, 6.0]) == :gave_up
+  expect action_of("zero left\nuntil left <= 0").ending(0, [0.0, 0.0, 500.0, 0.0]) == :reached_goal
+}
+
 test "an action can only command what it needs" {
   expect mistake_in("needs arm\n{each("run", "stop")} drive = 1")
     == "2: `go` commands `drive`, so its `needs` line has to name it"

@@ -123,7 +123,8 @@ fn Scene.zeroing(self, id: NodeId, sensor: Size) -> Text {
 
 fn Scene.why_ended(self, id: NodeId, ending: Ending) -> Text {
   action = @routine.action_at(id)
-  ticks = (@tick.memory.ticks_run.get(id) else 0).with_noun("tick", "ticks")
+  ticks_run = @tick.memory.ticks_run.get(id) else 0
+  ticks = ticks_run.with_noun("tick", "ticks")
   condition = match ending {
     :took_its_ticks => return "it ran its {ticks}"
     :timed_out => return "it timed out after {ticks}"
@@ -132,7 +133,8 @@ fn Scene.why_ended(self, id: NodeId, ending: Ending) -> Text {
   }
 
   (condition else panic("an action ends only by a line that it has")).explain(
-    @routine.sensors, @tick.readings,
+    @routine.sensors,
+    action.own_readings(ticks_run, @tick.readings),
   )
 }
 
