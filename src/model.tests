@@ -13,11 +13,21 @@ pub data Deed {
   until: Text?,
   takes: Int?,
   timeout: Int?,
+  zeroes: List<Text> = [],
 }
 
 pub data Robot { mechanisms: List<Text>, deeds: List<Deed> }
 
 pub const switches: List<Text> = ["x", "y", "z"]
+
+// To try `zero`, x and y are made sensors. Each then counts as on while its comparison is true.
+pub table Gauge | comparison: Str {
+  x             | "x >= 0.2"
+  y             | "y < 0.2"
+}
+
+// The reading is in ten-millionths.
+pub fn Gauge.is_on(self, reading: Int) -> Bool { (reading >= 2_000_000) == (self == :x) }
 
 // Makes up to five mechanisms, and six actions that need any of them, in any order.
 pub fn build_robot(edit rng: random.Rng) -> Robot {
@@ -54,6 +64,7 @@ pub fn Robot.declarations(self) -> Text {
       text.add(" stop {deed.needs.map(need => "{need.mechanism} = {need.stop}").join(", ")}\n")
     }
 
+    if not deed.zeroes.is_empty() { text.add(" zero {deed.zeroes.join(", ")}\n") }
     if deed.fail_if is some(switch) { text.add(" fail if {switch}\n") }
     if deed.until is some(switch) { text.add(" until {switch}\n") }
     if deed.takes is some(ticks) { text.add(" takes {ticks}\n") }
@@ -71,9 +82,17 @@ table Answer | status: Str | mark: Str {
   no         | "failed"    | "x"
 }
 
+fn Deed.sees(self, switch: Str, ran: Int, on: Str) -> Bool {
+  if ran == 0 and @zeroes.has(switch) and Gauge.from_name(switch) is some(gauge) {
+    return gauge.is_on(0)
+  }
+
+  on.contains(switch)
+}
+
 fn Deed.answer(self, ran: Int, on: Str) -> Answer {
-  if @fail_if is some(switch) and on.contains(switch) { return :no }
-  if @until is some(switch) and on.contains(switch) { return :yes }
+  if @fail_if is some(switch) and @sees(switch, ran, on) { return :no }
+  if @until is some(switch) and @sees(switch, ran, on) { return :yes }
   if @takes == ran { :yes } else if @timeout == ran { :no } else { :busy }
 }
 

@@ -1,0 +1,145 @@
+// Compares random actions that zero sensors with the plain model. Its numbers are whole
+// ten-millionths, so it shares no arithmetic with the program.
+import random
+import ./charts { Chart }
+import ./model { Frame, Gauge, Shape }
+import ./rehearsals
+import ./routines
+import ./scripts
+import ./timelines { Timeline }
+
+const last_tick = 45
+
+// A number for each gauge, by its name.
+type Values = Map<Text, Int>
+
+fn value_of(values: Values, name: Str) -> Int { values.get(name) else panic("no {name}") }
+
+fn show(value: Int) -> Text { "{F64.from_decimal(value, -7)}" }
+
+// No two of these differ by just half a millionth, which may be rounded either way.
+fn any_value(edit rng: random.Rng) -> Int { rng.below(7) * 1_000_000 + [0, 0, 3, 7][rng.below(4)] }
+
+fn from_zero(recorded: Int, zero: Int?) -> Int {
+  difference = recorded - (zero else return recorded)
+  (difference + 5).floor_div(10) * 10
+}
+
+// One tick of the plain model.
+data Moment { recorded: Values, readings: Values, frame: Frame }
+
+data Trial { routine: Text, recording: Text, moments: List<Moment> }
+
+// x and y are sensors that actions may zero, and z is a signal that reads x.
+fn trial_of(seed: u64, shape: Shape) -> Trial {
+  var rng = random.new(seed), lines = List<Text>(), robot = model.build_robot(edit rng)
+  for edit deed in robot.deeds {
+    for gauge in Gauge.all {
+      if rng.below(2) == 0 { deed.zeroes.push(gauge.name) }
+      if rng.below(4) == 0 { deed.until = gauge.name }
+    }
+
+    rng.shuffle(edit deed.zeroes)
+  }
+
+  var plain = model.grow(robot, shape, edit rng, edit lines)
+  var routine = "tree\n {lines.join("\n ")}\n{robot.declarations()}".replace(
+    "switch x, y, z\n",
+    "signal z\n on x > 0.3\n",
+  )
+  for gauge in Gauge.all {
+    for word in ["if", "not", "until"] {
+      routine = routine.replace("{word} {gauge.name}\n", "{word} {gauge.comparison}\n")
+    }
+  }
+
+  var recorded = Values(), zeros = Values(), recording = "tick,x,y\n", moments = List<Moment>()
+  for tick in 0..=last_tick {
+    var readings = Values(), on = "-"
+    for gauge in Gauge.all {
+      if tick == 0 or rng.below(3) == 0 { recorded[gauge.name] = any_value(edit rng) }
+      reading = from_zero(value_of(recorded, gauge.name), zeros.get(gauge.name))
+      readings[gauge.name] = reading
+      if gauge.is_on(reading) { on.add(gauge.name) }
+    }
+
+    if value_of(recorded, "x") > 3_000_000 { on.add("z") }
+    recording.add("{tick},{show(value_of(recorded, "x"))},{show(value_of(recorded, "y"))}\n")
+    frame = plain.tick(on)
+    for act in frame.acts {
+      if act.step != "start" { continue }
+      for name in act.deed.zeroes { zeros[name] = value_of(recorded, name) }
+    }
+
+    moments.push(Moment { recorded, readings, frame })
+    if frame.status != "running" { break }
+  }
+
+  Trial { routine: "{routine}sensor x, y\n", recording, moments }
+}
+
+// Returns the chart's sentences on each tick, and the timeline's page.
+fn Trial.rehearse(self) -> (List<List<Text>>, Text) {
+  routine = routines.parse(@routine)
+  var chart = Chart.new(routine, last_tick, only_changes: true), timeline = Timeline.new(routine)
+  var sentences = List<List<Text>>()
+  _ = rehearsals.run(routine, scripts.parse(@recording, routine.recorded_sensors()), tick => {
+    entry = chart.add(tick)
+    sentences.push(entry.lines().filter_map(line => "{try line.trim().strip_prefix("* ")}"))
+    _ = timeline.add(tick)
+  })
+
+  (sentences, timeline.take_page())
+}
+
+test "with zeros, each mark of the timeline is the plain model's" (seed: u64) {
+  trial = trial_of(seed, each(Shape.all))
+  (_, page) = trial.rehearse()
+  rows = page.trim_end().lines()
+  expect rows[1].cut_last(' ').1
+    == trial.moments
+      .map(at => if value_of(at.recorded, "x") > 3_000_000 { "+" } else { "x" })
+      .join("")
+  for id, row in rows[2..] {
+    expect row.cut_last(' ').1 == trial.moments.map(at => at.frame.marks[id..id + 1]).join("")
+  }
+}
+
+test "each zero is told right under its action's start, and no other is" (seed: u64) {
+  trial = trial_of(seed, each(Shape.all))
+  for tick, sentences in trial.rehearse().0 {
+    moment = trial.moments[tick]
+    var count = 0
+    for act in moment.frame.acts {
+      if act.step != "start" { continue }
+      start = sentences.find_where(line => line.starts_with("{act.name} starts: "))
+        else panic("{act.name} starts without a word")
+      for at, name in act.deed.zeroes {
+        expect sentences[start + 1 + at]
+          == "{act.name} zeroes {name}: the recording has {show(value_of(moment.recorded, name))}"
+        count += 1
+      }
+    }
+
+    expect sentences.count(line => line.contains(" zeroes ")) == count
+  }
+}
+
+// Returns what a sensor read in the conditions that a sentence tells of.
+fn Moment.reading_in(self, sentence: Str, name: Str) -> Int {
+  if sentence.starts_with("z turns ") { return value_of(@recorded, name) }
+  is_own = @frame.acts.any(act => sentence.starts_with("{act.name} ") and act.deed.zeroes.has(name))
+  if is_own and sentence.contains(" without starting: ") { 0 } else { value_of(@readings, name) }
+}
+
+test "each reason shows the value that its condition read" (seed: u64) {
+  trial = trial_of(seed, each(Shape.all))
+  for tick, sentences in trial.rehearse().0 {
+    for sentence in sentences {
+      for gauge in Gauge.all {
+        shown = "({gauge.name} = {show(trial.moments[tick].reading_in(sentence, gauge.name))})"
+        expect sentence.count(shown) == sentence.count("({gauge.name} = ")
+      }
+    }
+  }
+}
