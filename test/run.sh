@@ -75,6 +75,28 @@ printf 'switch bumper\nsignal calm\n on not bumper for 1000000\ntree\n repeat\n 
 expect_count 1 '^1700000999999 '
 expect_count 1 'calm turns on: .*, for 1,000,000 ticks in a row'
 
+# An hour of legs that each count from their own start, and one action that zeroes 2,000 sensors.
+cat > laps.tree <<'TREE'
+sensor encoder
+action leg
+  zero encoder
+  until encoder >= 0.9
+tree
+  repeat
+    do leg
+TREE
+awk 'BEGIN { print "tick,encoder"; for (t = 1; t <= 180000; t++) printf "%d,%.1f\n", t, t / 10 }' > laps.csv
+"$PROGRAM" laps.tree laps.csv > out
+expect_count 18000 'leg zeroes encoder: '
+expect_count 18000 'leg is done: .* (encoder = 0.9)$'
+names=$(awk 'BEGIN { for (i = 1; i < 2000; i++) printf "s%d,", i; print "s2000" }')
+printf 'sensor %s\naction reset\n zero %s\n takes 99\ntree\n repeat\n  do reset\n' "$names" "$names" > many.tree
+values=$(echo "$names" | tr -d s)
+printf 'tick,%s\n1,%s\n1000,%s\n' "$names" "$values" "$values" > many.csv
+"$PROGRAM" many.tree many.csv --changes > out
+expect_count 20000 'reset zeroes '
+expect_count 10 'reset zeroes s2000: the recording has 2000$'
+
 # A mistake prints no chart.
 code=0
 "$PROGRAM" patrol.tree long.csv > out 2> err || code=$?
