@@ -34,6 +34,10 @@ pub table Ending | is_success: Bool {
 // Returns what the action's own conditions read on a tick with these readings. Until it's running,
 // the sensors that it zeroes read 0, so that an earlier distance can't end it before it starts.
 pub fn Action.own_readings(self, ticks_run: Int, readings: [F64]) -> List<F64> {
+  claim result.size == readings.size and every sensor, reading in readings {
+    identical(result[sensor], if ticks_run == 0 and @zeroes.has(sensor) { 0.0 } else { reading })
+  }
+
   var own = copy readings
   if ticks_run == 0 {
     for sensor in @zeroes { own[sensor] = 0.0 }
@@ -44,6 +48,9 @@ pub fn Action.own_readings(self, ticks_run: Int, readings: [F64]) -> List<F64> {
 
 // Returns how the action ends on a tick with these readings, or none if it has more to do.
 pub fn Action.ending(self, ticks_run: Int, readings: [F64]) -> Ending? {
+  // No earlier distance can end it before it starts, since it goes only by its own readings.
+  claim if @own_readings(ticks_run, readings) returns own { result == @ending_by(ticks_run, own) }
+
   // Most actions zero nothing, and so need no copy of the readings.
   if @zeroes.is_empty() { return @ending_by(ticks_run, readings) }
   @ending_by(ticks_run, @own_readings(ticks_run, readings))

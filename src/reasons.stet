@@ -19,6 +19,15 @@ pub fn Narrator.new(routine: Routine) -> Narrator {
 
 // Returns a sentence for each event of the next tick: signals first, then stops, starts and waits.
 pub fn Narrator.explain(edit self, tick: Tick) -> List<Text> {
+  // No sensor is zeroed without a sentence.
+  claim every step in tick.steps {
+    if step.phase == :start {
+      every sensor in @routine.zeroes_at(step.job.node) {
+        result.has(Scene { routine: @routine, tick }.zeroing(step.job.node, sensor))
+      }
+    }
+  }
+
   var lines = @signal_changes(tick.recorded)
   scene = Scene { routine: @routine, tick }
   for step in tick.steps {

@@ -104,6 +104,7 @@ spec fn Tick.has_stopping_rival(self, routine: Routine, id: NodeId) -> Bool {
 
 pub fn Rehearsal.new(routine: Routine) -> Rehearsal {
   claim result.memory.places.is_empty() and result.arbiter.running.is_empty()
+  claim result.zeros.by_sensor.is_empty()
 
   Rehearsal { routine }
 }
@@ -175,6 +176,12 @@ pub fn Rehearsal.tick(edit self, number: Int, recorded: [F64]) -> Tick {
         .keeps_place(id, @memory.places.get(id), @memory.kept.has(id))
     }
   }
+
+  // A sensor is zeroed exactly when an action that lists it starts, and the tree reads it from that
+  // zero only on later ticks.
+  claim @zeros.follows(old @zeros, @routine, result.steps, recorded)
+  claim (old @zeros).explains(result.readings, recorded)
+    and identical(result.recorded[..], recorded)
 
   readings = @zeros.readings(recorded)
   walk = Walk { routine: @routine, memory: @memory, readings }

@@ -75,6 +75,14 @@ pub spec fn Routine.motors_at(self, id: NodeId) -> [Motor] {
   action.motors
 }
 
+// The sensors that a `do` line's action zeroes. Any other line zeroes none.
+pub spec fn Routine.zeroes_at(self, id: NodeId) -> [Size] {
+  node = @nodes.get(id) else return []
+  :action(position) = node.kind else return []
+  action = @actions.get(position) else return []
+  action.zeroes
+}
+
 // The sensors that need a column.
 pub fn Routine.recorded_sensors(self) -> [Sensor] { @sensors[..@signals.first] }
 
