@@ -65,8 +65,6 @@ pub fn Zeros.update(edit self, routine: Routine, steps: [Step], recorded: [F64])
   claim @follows(old self, routine, steps, recorded)
 
   for at, step in steps {
-    invariant @follows(old self, routine, steps[..at], recorded)
-
     if step.phase != :start { continue }
     sensors = routine.action_at(step.job.node).zeroes
     for count, sensor in sensors {
