@@ -96,3 +96,77 @@ The same thing shows with no remembering sequence:
   joined, and the largest tick. Keywords as names, mixed tabs and spaces, and deep parentheses.
 - Files given through a link, a pipe or in the wrong order, and a folder in place of one.
 - 300 actions and 30 signals against 180,000 rows of 30 sensors: about 2 s in each of the 3 views.
+
+## 2027-01-07, at 3cf992a
+A second review of the same code, which looked where the one above didn't. It found one small bug,
+and has four more questions for the owner. All were seen on the built program. The bug above is
+still open, and is the one that matters.
+
+### Small bug: an empty row above the header gets the readings refused
+A sheet whose first row is left empty is saved like this:
+```
+,
+tick,angle
+1,90
+```
+**The right answer:** it's rehearsed. NOTES.md says that a row "with only commas and spaces is
+skipped". The same row is skipped below the header, and so is a wholly empty line above it.
+
+**What it did:** it exited with 1, and said of line 1 that "the header has no column named `tick`".
+A first line of just a space does the same. No wrong chart is printed.
+
+### For the owner to decide
+1. **Should a step count as finished if its guard turns false on the tick that it's left?**
+   README.md names telling that a step has finished as only tested. Here `aim` `takes 2`:
+   ```
+   fallback
+     sequence
+       if bumper
+       do pause
+     sequence remember: score
+       sequence
+         if clear
+         do aim
+       do shoot
+   ```
+   `clear` turns false for good at tick 3, just as `aim` is done. With no bump, the routine fails
+   there, and nothing is shot. If `bumper` is true at tick 3 too, the chart says at tick 4 that
+   "score resumes at step 2", and the gun fires. One collision could well change both readings.
+   NOTES.md passes a branch that has "nothing more to do or check", and doesn't say whether the
+   recheck of an earlier `if` counts.
+2. **Should a remembering sequence that has failed shoot again when an earlier reading flickers?**
+   README.md names this as only tested too. Take a `fallback` of `sequence remember` (`if near`,
+   `do shoot`, `if clear`, `do leave`) and then `do idle`. The shot is done at tick 2, and `clear`
+   is false until tick 8. If `near` stays true, there's one shot, and `leave` starts at tick 8. If
+   `near` is false at tick 4 alone, `shoot` starts again at tick 5. If it's false from tick 4 on,
+   `leave` never starts. A test asks for the second try, so it's deliberate. But NOTES.md says that
+   the sequence "doesn't do its earlier actions again", and only then that it "goes back".
+3. **Should an action that never gets to start keep interrupting a lower one?** Take a `parallel` of
+   three branches: a `repeat` of `nudge` (needs drive, `takes 3`), `climb` (needs drive and arm),
+   and `lift` (needs arm, `takes 4`). On each stop step of `nudge`, the chart says "lift is
+   interrupted: climb has priority for arm", and on the next tick `nudge` has the drive again. In
+   1,000 ticks, `lift` was interrupted 250 times and never finished, and `climb` never started.
+   Without `climb`, `lift` is done at tick 5. NOTES.md says that an action that's outranked for one
+   mechanism "holds none, so a lower one may use the others".
+4. **Should a start's reason name the reading that let it start?** README.md says that giving all
+   the causes is tested only on examples. Take a `repeat` of `do hold`, with `until angle >= 80`.
+   The angle is 90 from tick 1, and sags to 70 at tick 50. The only line at tick 50 is "hold starts:
+   repeat@8 starts over", which was as true on each of the 48 ticks before. Nothing mentions the
+   angle. An action whose `fail if` stops being true starts in the same way.
+
+### What else was tried, with nothing more found
+- 30,000 random trees of up to 49 ticks, with a separate checker:
+  - Each parallel's and each `repeat`'s mark in the timeline fits the marks of its branches.
+  - `--changes` is the full chart without just the unchanged ticks, and readings with gaps and empty
+    cells give the same chart as full ones.
+  - In the half with no remembering sequence, putting lines under branches of one line changes no
+    command and no event.
+  - If an action is chosen or left on a tick when none ends and no `repeat` is said to start over,
+    some line names the switch that changed. That failed just once, where the branch that gave way
+    was a `repeat` with no action running. The reasons that it gave were true, as in question 4.
+- Line numbers after notes of several lines, inch marks, and odd ways to write a number or a tick.
+- No-break spaces as indentation, wide characters and `#` in labels, and labels that come close to
+  `remember`. `sequence: Remember` is rehearsed as a plain sequence, as NOTES.md allows.
+- A full disk, a closed output, and the chart piped back in as readings.
+- examples/score.tree against 1,000,000 rows (about 2 s), and against three gaps of 1,000,000
+  ticks (about 5 s), in each of the 3 views.
