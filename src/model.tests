@@ -299,6 +299,13 @@ fn Model.ask(edit self, on: Str) -> Answer {
   answer
 }
 
+fn Model.has_ended(self) -> Bool { @last is some(:yes | :no) }
+
+fn Model.would_answer(self, on: Str) -> Answer {
+  var twin = copy self
+  twin.ask(on)
+}
+
 fn Model.ask_in_turn(edit self, on: Str, go_on: Answer, is_marked: Bool) -> Answer {
   var answer = go_on, stopped_at = @children.size
   for at in 0..@children.size {
@@ -317,8 +324,13 @@ fn Model.ask_in_turn(edit self, on: Str, go_on: Answer, is_marked: Bool) -> Answ
 
 fn Model.ask_together(edit self, on: Str, decisive: Answer, usual: Answer) -> Answer {
   before = copy @children
+  stays_ended =
+    @has_ended() and before.any(child => child.has_ended() and child.would_answer(on) == decisive)
   var answers = List<Answer>()
-  for edit child in @children { answers.push(child.ask(on)) }
+  for edit child in @children {
+    answers.push(if stays_ended and not child.has_ended() { :busy } else { child.ask(on) })
+  }
+
   if not answers.has(decisive) {
     return if answers.has(:busy) { :busy } else { usual }
   }

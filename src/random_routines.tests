@@ -89,15 +89,13 @@ test "each start and each stop is given one reason, and no reason is blank" (see
 }
 
 // Returns a branch that has to do each of its actions, and has no plain sequence to start over.
-fn chores(edit rng: random.Rng, depth: Size) -> Text {
+fn chores(edit rng: random.Rng, depth: Size, actions: [Str] = ["dodge", "lift", "pause"]) -> Text {
   indent = " ".repeat(depth)
-  if rng.below(7) < depth {
-    return "{indent}do {["dodge", "lift", "pause"][rng.below(3)]}\n"
-  }
+  if rng.below(7) < depth { return "{indent}do {actions[rng.below(actions.size)]}\n" }
 
   kind = ["parallel", "parallel", "sequence remember"][rng.below(3)]
   var text = "{indent}{kind}\n"
-  for _ in 0..=rng.below(3) { text.add(chores(edit rng, depth + 1)) }
+  for _ in 0..=rng.below(3) { text.add(chores(edit rng, depth + 1, actions)) }
   text
 }
 
@@ -124,5 +122,28 @@ test "however a remembering sequence is left, each round does each of its action
       expect done.size == actions
       done.clear()
     }
+  }
+}
+
+// `x` ends the parallel, and `reach` is the one action that reads `y` and `z`.
+test "while a parallel stays ended, no reading changes what becomes of a branch that it cut short" (
+  seed: u64,
+) {
+  var rng = random.new(seed), quiet = List<Text>(), noisy = List<Text>(), is_ended = false
+  top = each("sequence\n  parallel any\n   if x", "fallback\n  parallel\n   if not x")
+  branch = chores(edit rng, 3, ["reach", "reach", "dodge", "lift"])
+  routine = fixtures.routine_of("repeat\n {top}\n{branch}  do cruise")
+  for _ in 0..80 {
+    was_ended = is_ended
+    if rng.below(4) == 0 { is_ended = not is_ended }
+    word: Text = if is_ended { "x" } else { ["-", "-", "y"][rng.below(3)] }
+    quiet.push(word)
+    noisy.push(if was_ended and is_ended { ["x", "xy", "xz"][rng.below(3)] } else { word })
+  }
+
+  expected = fixtures.ticks_of(routine, quiet.join(" "))
+  for at, tick in fixtures.ticks_of(routine, noisy.join(" ")) {
+    expect tick.statuses == expected[at].statuses and tick.steps == expected[at].steps
+    expect tick.endings == expected[at].endings and tick.memory.places == expected[at].memory.places
   }
 }

@@ -156,7 +156,8 @@ pub fn Rehearsal.tick(edit self, number: Int, recorded: [F64]) -> Tick {
   // An action that the tree has left ends only with its stop step, so it can't end twice.
   claim every id, _ in result.endings { result.statuses.has(id) or result.has_step(id, :stop) }
 
-  // A plain sequence rechecks its conditions, and a remembering one resumes at its place.
+  // A plain sequence rechecks its conditions, and a remembering one resumes at its place. A
+  // parallel that stays ended reaches no branch that it cut short.
   claim every id, _ in result.statuses {
     walks.has_way_in(@routine, result.statuses, id)
       and Walk { routine: @routine, memory: result.memory, readings: result.readings }.follows_rule(

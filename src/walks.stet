@@ -59,6 +59,26 @@ pub spec fn ends_by_one_step(
   }
 }
 
+// Whether a line had succeeded or failed on the last tick, or is kept work.
+pub spec fn Memory.had_ended(self, id: NodeId) -> Bool {
+  if @statuses.get(id) is some(status) { status != :running } else { @kept.has(id) }
+}
+
+// Whether a parallel has the status `deciding` exactly when a branch does, and otherwise reaches
+// every branch. While branches that had ended keep it ended, it reaches none that it cut short.
+pub spec fn Walk.goes_together(self, statuses: Statuses, id: NodeId, deciding: Status) -> Bool {
+  node = @routine.nodes.get(id) else return false
+  branches = node.children
+  is_decided = any branch in branches { statuses.get(branch) == deciding }
+  stays_ended = @memory.had_ended(id) and any branch in branches {
+    @memory.had_ended(branch) and statuses.get(branch) == deciding
+  }
+
+  (statuses.get(id) == deciding) == is_decided and every branch in branches {
+    if statuses.has(branch) { not stays_ended or @memory.had_ended(branch) } else { is_decided }
+  }
+}
+
 // Whether a line that's reached follows the rule for its kind. Other kinds are only tested.
 pub spec fn Walk.follows_rule(self, statuses: Statuses, id: NodeId) -> Bool {
   opaque
@@ -75,7 +95,9 @@ pub spec fn Walk.follows_rule(self, statuses: Statuses, id: NodeId) -> Bool {
       and if (@memory.places.get(id) else :at(0)) is :at(place) {
         goes_in_order(statuses, steps, place, :succeeded)
       }
-    :action(_) | :parallel_all | :parallel_any | :repeat => true
+    :parallel_all => @goes_together(statuses, id, :failed)
+    :parallel_any => @goes_together(statuses, id, :succeeded)
+    :action(_) | :repeat => true
   }
 }
 
@@ -183,8 +205,9 @@ fn Walk.visit_in_order(self, id: NodeId, steps: [NodeId], go_on: Status) -> Visi
 // Visits every branch. If one has the deciding status, those that are still running are left out,
 // as if the walk hadn't reached them.
 fn Walk.visit_together(self, id: NodeId, deciding: Status, otherwise: Status) -> Visit {
-  proved require deciding != :running
+  proved require deciding != :running and otherwise != deciding
   claim result.node == id and @has_own_children(result)
+  claim @went_together(result, deciding)
   claim every child in result.children { @is_sound(child) }
 
   var children = List<Visit>()

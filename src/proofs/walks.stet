@@ -31,6 +31,18 @@ spec fn stops_at_last_child(visit: Visit, go_on: Status) -> Bool {
   }
 }
 
+// What `goes_together` says of the statuses, this says of a visit to a parallel.
+spec fn Walk.went_together(self, visit: Visit, deciding: Status) -> Bool {
+  node = @routine.nodes.get(visit.node) else return false
+  is_decided = any child in visit.children { child.status == deciding }
+  stays_ended = @memory.had_ended(visit.node)
+    and any child in visit.children { @memory.had_ended(child.node) and child.status == deciding }
+  (visit.status == deciding) == is_decided
+    and (is_decided
+      or (visit.children.size == node.children.size and begin_with(visit.children, node.children)))
+    and (not stays_ended or every child in visit.children { @memory.had_ended(child.node) })
+}
+
 // Whether a visit's children are its line's, each at most once, and run only if it does.
 spec fn Walk.has_own_children(self, visit: Visit) -> Bool {
   node = @routine.nodes.get(visit.node) else return false
@@ -51,7 +63,9 @@ spec fn Walk.suits_kind(self, visit: Visit) -> Bool {
       and if (@memory.places.get(visit.node) else :at(0)) is :at(place) {
         place <= node.children.size and went_in_order(visit, node.children[place..], :succeeded)
       }
-    :action(_) | :parallel_all | :parallel_any | :repeat => true
+    :parallel_all => @went_together(visit, :failed)
+    :parallel_any => @went_together(visit, :succeeded)
+    :action(_) | :repeat => true
   }
 }
 
