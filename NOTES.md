@@ -25,6 +25,8 @@
 10. A signal changes exactly when its rule says, and never without the chart saying why.
 11. A sensor is zeroed exactly when an action that lists it starts, and never without the chart
     saying so.
+12. While a parallel stays ended, a branch that it cut short never succeeds, fails or loses its
+    place.
 
 ## Other rules
 - A stop step counts as controlling its mechanisms. So a replacement that needs one of them starts
@@ -63,8 +65,13 @@
 - A remembering sequence that succeeded stays done for as long as each tick reaches it. One that
   failed doesn't do its earlier actions again, but rechecks its earlier steps that have no actions,
   and goes back to one that fails. Either forgets its place once it's left or started over.
-- A parallel rechecks the conditions in its finished branches. When it ends, it interrupts the
-  branches that are still running, and those start nothing on that tick.
+- A parallel rechecks the conditions in its finished branches. When it ends, it cuts short the
+  branches that are still running or were about to start, and those start nothing on that tick. A
+  branch that ends on the same tick isn't cut short.
+- While a parallel of either kind stays ended, even as kept work, it reaches only the branches that
+  had ended. If those no longer end it, or it starts over, it reaches all of them on that tick.
+- An ended branch that would run again, while its parallel stays ended, is cut short from then on.
+  That leaves it, so a remembering sequence there that had already failed starts over next time.
 - The same action on two `do` lines counts as two actions. Actions or labels with the same name are
   shown with their lines, as in `go@12`.
 - A mechanism that nothing controls on a tick gets no command, shown as `-`.

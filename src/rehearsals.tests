@@ -77,6 +77,16 @@ test "a branch that a later one cuts short in the same tick never starts" {
     == "+dodge, dodge = running"
 }
 
+test "a branch that was cut short before it could start doesn't end later" {
+  expect history("- z - x", "fallback\n parallel\n  if x\n  do reach\n do cruise")
+    == "+cruise, cruise, cruise, -cruise +reach = running"
+}
+
+test "a branch that ends on the same tick as its parallel isn't cut short, and keeps its result" {
+  expect history("- xz - x", "sequence\n parallel any\n  if x\n  do reach\n do cruise")
+    == "+reach, -reach +cruise, -cruise = failed"
+}
+
 test "parallel branches take a mechanism in the order that they're written" {
   expect history("- - - - - - -", "parallel\n sequence\n  do lift\n  do dodge\n do cruise")
     == "+lift +cruise, lift cruise, -lift -cruise, +dodge, dodge, -dodge, +cruise = running"
@@ -192,6 +202,11 @@ test "a branch that failed starts over" {
 test "an action that fails on the tick of the interruption doesn't undo the branches beside it" {
   expect mission("- - xz -", "parallel\n parallel\n  do dodge\n  do reach")
     == "+dodge +reach, dodge reach, -dodge -reach, +reach = running"
+}
+
+test "a parallel that's kept stays ended, so a branch that it cut short doesn't end on resuming" {
+  expect mission("- x z y", "parallel\n parallel any\n  if not y\n  do reach\n do cruise")
+    == "+cruise, -cruise, +cruise, cruise = running"
 }
 
 test "a step that's finished on the tick of the interruption is passed, whatever its kind" {

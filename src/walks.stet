@@ -202,16 +202,20 @@ fn Walk.visit_in_order(self, id: NodeId, steps: [NodeId], go_on: Status) -> Visi
   Visit { node: id, status: go_on, children }
 }
 
-// Visits every branch. If one has the deciding status, those that are still running are left out,
-// as if the walk hadn't reached them.
+// Visits a parallel's branches. If one has the deciding status, those that are still running are
+// cut short, and left out as if the walk hadn't reached them. They aren't visited again for as long
+// as a branch that had ended has that status.
 fn Walk.visit_together(self, id: NodeId, deciding: Status, otherwise: Status) -> Visit {
-  proved require deciding != :running and otherwise != deciding
+  proved require id < @routine.nodes.size and deciding != :running and otherwise != deciding
   claim result.node == id and @has_own_children(result)
   claim @went_together(result, deciding)
   claim every child in result.children { @is_sound(child) }
 
-  var children = List<Visit>()
-  for branch in @routine.nodes[id].children { children.push(@visit(branch)) }
+  var children = @recheck_ended_branches(id)
+  if not children.any(child => child.status == deciding) {
+    @visit_other_branches(id, edit children)
+  }
+
   if children.any(child => child.status == deciding) {
     children.retain(child => child.status != :running)
     return Visit { node: id, status: deciding, children }
@@ -219,6 +223,44 @@ fn Walk.visit_together(self, id: NodeId, deciding: Status, otherwise: Status) ->
 
   status = if children.any(child => child.status == :running) { Status.running } else { otherwise }
   Visit { node: id, status, children }
+}
+
+// Visits those of a parallel's branches that had ended, if it had ended itself.
+fn Walk.recheck_ended_branches(self, id: NodeId) -> List<Visit> {
+  proved require id < @routine.nodes.size
+  claim are_among(result, @routine.nodes[id].children)
+  claim every child in result { @is_sound(child) and @memory.had_ended(child.node) }
+  claim every branch in @routine.nodes[id].children {
+    if @memory.had_ended(id) and @memory.had_ended(branch) {
+      any child in result { child.node == branch }
+    }
+  }
+
+  var children = List<Visit>()
+  if @kept_result(id) is none { return children }
+  for branch in @routine.nodes[id].children {
+    if @kept_result(branch) is not none { children.push(@visit(branch)) }
+  }
+
+  children
+}
+
+// Adds a visit to each of a parallel's branches that doesn't have one yet.
+fn Walk.visit_other_branches(self, id: NodeId, edit children: List<Visit>) {
+  proved require id < @routine.nodes.size and are_among(children, @routine.nodes[id].children)
+  proved require every child in children { @is_sound(child) }
+  claim children.size == @routine.nodes[id].children.size
+    and begin_with(children, @routine.nodes[id].children)
+  claim every child in children { @is_sound(child) }
+  claim every given in old children { children.has(given) }
+
+  branches = @routine.nodes[id].children
+  for at, branch in branches {
+    invariant at <= children.size and every done in 0..at { children[done].node == branches[done] }
+    invariant are_among(children, branches)
+
+    if children.get(at)?.node != branch { children.insert(at, @visit(branch)) }
+  }
 }
 
 // Returns the status of each line that the walk reaches. They're highest priority first, and each

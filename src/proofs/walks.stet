@@ -9,6 +9,13 @@ spec fn begin_with(visits: [Visit], steps: [NodeId]) -> Bool {
     and every at in 0..visits.size { visits[at].node == steps[at] }
 }
 
+// Whether the visits are of some of these branches, in order.
+spec fn are_among(visits: [Visit], branches: [NodeId]) -> Bool {
+  every at, visit in visits {
+    branches.has(visit.node) and every earlier in 0..at { visits[earlier].node < visit.node }
+  }
+}
+
 // Whether a visit to a condition gives its answer for this tick's readings.
 spec fn Walk.is_fresh(self, visit: Visit) -> Bool {
   if @routine.nodes.get(visit.node) is some(node) and node.kind is :condition(condition) {
