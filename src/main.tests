@@ -1350,3 +1350,78 @@ test "a branch that was cut short is reached again once nothing else ends its pa
     expect ran == CommandResult { stdout: chart }
   }, options: "--changes")
 }
+
+const aim_and_shoot: Str = """
+  mechanism drive, gun
+  switch bumper, clear
+  action pause
+    needs drive
+    takes 1
+  action aim
+    needs gun
+    run gun = 0.2
+    takes 2
+  action shoot
+    needs gun
+    run gun = 1
+    takes 1
+  tree
+    fallback
+      sequence
+        if bumper
+        do pause
+      sequence remember: score
+        sequence
+          if clear
+          do aim
+        do shoot
+  """
+
+test "a bump doesn't let the gun fire past a guard that has failed" with scenarios {
+  readings = "tick,bumper,clear\n1,0,1\n3,1,0\n4,0,\n8,,\n"
+  chart = """
+    tick  drive           gun             running
+       1  -               0.2 aim         fallback@15 > score > sequence@20 > aim
+            * aim starts: the routine begins; `bumper` is false; `clear` is true
+       2  -               0.2 aim         fallback@15 > score > sequence@20 > aim
+       3  0 pause         0 aim (stop)    fallback@15 > sequence@16 > pause
+            * aim is done: it ran its 2 ticks
+            * pause starts: `bumper` is true
+       4  0 pause (stop)  -               -
+            * pause is done: it ran its 1 tick
+
+    The routine failed at tick 4.
+    The readings go on to tick 8. To start the tree over, put it under `repeat`.
+
+    """
+  rehearse(aim_and_shoot, readings, ran => { expect ran == CommandResult { stdout: chart } })
+}
+
+test "a step whose guard failed as it was left is done again, and then passed" with scenarios {
+  readings = "tick,bumper,clear\n1,0,1\n3,1,0\n4,0,1\n6,1,\n7,0,\n8,,\n"
+  chart = """
+    tick  drive           gun             running
+       1  -               0.2 aim         fallback@15 > score > sequence@20 > aim
+            * aim starts: the routine begins; `bumper` is false; `clear` is true
+       2  -               0.2 aim         fallback@15 > score > sequence@20 > aim
+       3  0 pause         0 aim (stop)    fallback@15 > sequence@16 > pause
+            * aim is done: it ran its 2 ticks
+            * pause starts: `bumper` is true
+       4  0 pause (stop)  0.2 aim         fallback@15 > score > sequence@20 > aim
+            * pause is done: it ran its 1 tick
+            * aim starts: `bumper` is false; `clear` is true
+       5  -               0.2 aim         fallback@15 > score > sequence@20 > aim
+       6  0 pause         0 aim (stop)    fallback@15 > sequence@16 > pause
+            * aim is done: it ran its 2 ticks
+            * pause starts: `bumper` is true
+       7  0 pause (stop)  1 shoot         fallback@15 > score > shoot
+            * pause is done: it ran its 1 tick
+            * shoot starts: `bumper` is false; score resumes at step 2
+       8  -               0 shoot (stop)  -
+            * shoot is done: it ran its 1 tick
+
+    The routine succeeded at tick 8.
+
+    """
+  rehearse(aim_and_shoot, readings, ran => { expect ran == CommandResult { stdout: chart } })
+}
