@@ -121,8 +121,8 @@ pub type Model {
 }
 
 // A mission is a remembering sequence that's often left, and whose steps are often parallels. Few
-// trees of any shape have one.
-pub type Shape = any_shape | mission
+// trees of any shape have one. A guarded mission's steps are short actions behind conditions.
+pub type Shape = any_shape | mission | guarded_mission
 
 // Makes a random tree, and adds its lines to `lines`.
 pub fn grow(robot: Robot, shape: Shape, edit rng: random.Rng, edit lines: List<Text>) -> Model {
@@ -159,16 +159,31 @@ fn mission_role(robot: Robot, edit rng: random.Rng, depth: Size) -> Role {
   }
 }
 
+fn guarded_role(robot: Robot, edit rng: random.Rng, depth: Size, is_first: Bool) -> Role {
+  steps: List<Branch> = [:plain, :plain, :marked, :fallback, :both, :race]
+  if depth < 2 { return mission_role(robot, edit rng, depth) }
+  if is_first and (depth == 2 or (depth > 3 and rng.below(2) == 0)) {
+    return :check(switches[rng.below(3)], rng.below(2) == 0)
+  }
+
+  if depth == 2 { return :branch(:marked) }
+  if rng.below(3) + 3 >= depth { return :branch(steps[rng.below(steps.size)]) }
+  short = robot.deeds.filter(deed => deed.takes is not none)
+  :deed(rng.choice(short) else robot.deeds[0])
+}
+
 fn grow_branch(
   robot: Robot,
   shape: Shape,
   edit rng: random.Rng,
   edit lines: List<Text>,
   depth: Size,
+  is_first: Bool = true,
 ) -> Model {
   role = match shape {
     :any_shape => any_role(robot, edit rng, depth)
     :mission => mission_role(robot, edit rng, depth)
+    :guarded_mission => guarded_role(robot, edit rng, depth, is_first)
   }
 
   lines.push(
@@ -187,8 +202,16 @@ fn grow_branch(
 
   var model = Model { role, line, name }
   if role is :branch(branch) {
-    for _ in 0..(if branch == :again { 1 } else { 2 + rng.below(2) }) {
-      model.children.push(grow_branch(robot, shape, edit rng, edit lines, depth + 1))
+    count = if branch == :again {
+      1
+    } else if shape == :guarded_mission {
+      2
+    } else {
+      2 + rng.below(2)
+    }
+
+    for at in 0..count {
+      model.children.push(grow_branch(robot, shape, edit rng, edit lines, depth + 1, at == 0))
     }
   }
 
@@ -235,10 +258,11 @@ fn Model.is_done(self, on: Str) -> Bool {
   }
 }
 
-// Gives this tick's results to a line that's done, and to what ends under it.
+// Gives this tick's results to a line that's done and would have succeeded, and to what ends under
+// it.
 fn Model.count_endings(edit self, on: Str) {
   if @last != :busy { return }
-  if @is_done(on) {
+  if @is_done(on) and @would_answer(on) == :yes {
     for edit child in @children { child.count_endings(on) }
     @last = :yes
     @place = @children.size

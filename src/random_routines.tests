@@ -3,7 +3,7 @@ import random
 import ./fixtures
 import ./model { Frame, Robot, Shape }
 import ./reasons { Narrator }
-import ./rehearsals { Tick }
+import ./rehearsals { Rehearsal, Tick }
 import ./routines { Routine }
 
 // Each tick has the switches that are on, and the frame that the plain model gives.
@@ -145,5 +145,38 @@ test "while a parallel stays ended, no reading changes what becomes of a branch 
   for at, tick in fixtures.ticks_of(routine, noisy.join(" ")) {
     expect tick.statuses == expected[at].statuses and tick.steps == expected[at].steps
     expect tick.endings == expected[at].endings and tick.memory.places == expected[at].memory.places
+  }
+}
+
+// Returns a branch of any kind but `repeat`, with conditions on `y` and `z` among its actions.
+fn guarded_work(edit rng: random.Rng, depth: Size) -> Text {
+  indent = " ".repeat(depth)
+  leaves = ["if y", "if not z", "do dodge", "do lift", "do reach"]
+  if rng.below(4) + 3 < depth { return "{indent}{leaves[rng.below(leaves.size)]}\n" }
+  kinds = ["sequence", "sequence", "sequence remember", "fallback", "parallel", "parallel any"]
+  var text = "{indent}{kinds[rng.below(kinds.size)]}\n"
+  for _ in 0..2 { text.add(guarded_work(edit rng, depth + 1)) }
+  text
+}
+
+// On each tick, a copy of the rehearsal gets the same readings, and a bump besides.
+test "a bump never takes a remembering sequence past a step that it wouldn't have passed anyway" (
+  seed: u64,
+) {
+  var rng = random.new(seed)
+  steps = guarded_work(edit rng, 3) + guarded_work(edit rng, 3)
+  routine = fixtures.routine_of("repeat\n fallback\n  if x\n  sequence remember\n{steps}")
+  mission = 3
+  var rehearsal = Rehearsal.new(routine)
+  for number in 0..60 {
+    (y, z) = (F64(min(rng.below(3), 1)), F64(rng.below(3) / 2))
+    var bumped = copy rehearsal
+    calm = rehearsal.tick(number, [0.0, y, z])
+    _ = bumped.tick(number, [1.0, y, z])
+    before = calm.memory.places.get(mission)
+    if before is some(:at(place))
+        and bumped.tick(number + 1, [1.0, y, z]).memory.places.get(mission) != before {
+      expect calm.statuses.get(routine.nodes[mission].children[place]) == :succeeded
+    }
   }
 }

@@ -178,6 +178,17 @@ pub fn Rehearsal.tick(edit self, number: Int, recorded: [F64]) -> Tick {
     }
   }
 
+  // So the place never moves past a step that would have failed, or had more to do.
+  claim every id: NodeId {
+    if not result.statuses.has(id) {
+      Walk { routine: @routine, memory: result.memory, readings: result.readings }.skips_nothing(
+        result.endings,
+        id,
+        @memory.place_of(id),
+      )
+    }
+  }
+
   // A sensor is zeroed exactly when an action that lists it starts, and the tree reads it from that
   // zero only on later ticks.
   claim @zeros.follows(old @zeros, @routine, result.steps, recorded)

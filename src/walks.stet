@@ -142,6 +142,9 @@ fn Walk.visit(self, id: NodeId) -> Visit {
   }
 }
 
+// Whether a line succeeds on this tick if it's reached.
+pub fn Walk.would_succeed(self, id: NodeId) -> Bool { @visit(id).status == :succeeded }
+
 fn status_of(is_success: Bool) -> Status {
   if is_success { :succeeded } else { :failed }
 }
@@ -332,6 +335,21 @@ pub spec fn stores_place(routine: Routine, statuses: Statuses, id: NodeId, place
   }
 }
 
+// Whether a remembering sequence still has its place, unless it or the step there is a success.
+pub spec fn Walk.skips_nothing(self, endings: Endings, id: NodeId, after: Size?) -> Bool {
+  place = @memory.place_of(id) else return true
+  after == place
+    or @is_success(endings, id)
+    or (@routine.nodes.get(id) is some(node)
+      and node.children.get(place) is some(step)
+      and @is_success(endings, step))
+}
+
+// Whether a line is an action that's done on this tick, or would have succeeded if it were reached.
+pub spec fn Walk.is_success(self, endings: Endings, id: NodeId) -> Bool {
+  endings.get(id) is some(:reached_goal | :took_its_ticks) or @would_succeed(id)
+}
+
 // Returns the statuses, places and kept work that this walk leaves for the next tick.
 pub fn Walk.memory_after(self, statuses: Statuses, endings: Endings) -> Memory {
   proved require every id, _ in statuses {
@@ -344,6 +362,10 @@ pub fn Walk.memory_after(self, statuses: Statuses, endings: Endings) -> Memory {
       Interruption.new(@routine, @memory, statuses, endings)
         .keeps_place(id, result.places.get(id), result.kept.has(id))
     }
+  }
+
+  claim every id: NodeId {
+    if not statuses.has(id) { @skips_nothing(endings, id, result.place_of(id)) }
   }
 
   claim every id, _ in statuses { stores_place(@routine, statuses, id, result.place_of(id)) }
