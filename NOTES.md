@@ -27,6 +27,7 @@
     saying so.
 12. While a parallel stays ended, a branch that it cut short never succeeds, fails or loses its
     place.
+13. As a remembering sequence is left, its place never moves past a step that would have failed.
 
 ## Other rules
 - A stop step counts as controlling its mechanisms. So a replacement that needs one of them starts
@@ -50,8 +51,10 @@
 - A choice that lasts only for the tick of another's stop step is called off, and never starts. To
   react to a reading that lasts one tick, use `sequence remember`.
 - An action that ends on the tick that the tree leaves it is done or failed, and not interrupted. If
-  it's done, each branch above it that then has nothing more to do or check has succeeded too. If
-  that's a whole step of a remembering sequence, the sequence resumes at the next step.
+  it's done, a branch above it is finished too if it then has no later line to do or check, and
+  would have succeeded had that tick reached it. Otherwise the branch was partway. Each branch is
+  judged by itself, so a fallback may be finished while the sequence inside it is partway. If a
+  whole step of a remembering sequence is finished, the sequence resumes at the next step.
 - If the tree leaves a remembering sequence at a parallel of either kind, each branch that has
   succeeded is kept, as if the tree had never left it: on resuming, its conditions are rechecked and
   its actions keep their results. The same goes for a running parallel that's directly a branch of
@@ -77,8 +80,9 @@
 - A mechanism that nothing controls on a tick gets no command, shown as `-`.
 - The chart's tick column is as wide as the readings' last tick, or its title if that's wider.
 - When the readings run out, the actions that are running are listed, and aren't stopped.
-- A plain `sequence` whose label is just `remember`, or begins with `remember:`, is a mistake, and so
-  is a plain `parallel` with `any`. Other labels are allowed, such as `any order` or `any : both`.
+- A plain `sequence` whose label is just `remember`, or begins with `remember:`, is a mistake, and
+  so is a plain `parallel` with `any`. Other labels are allowed, such as `any order` or `any :
+  both`.
 - Names are ASCII letters, digits and `_`, and may be used above their declarations. A sensor can't
   be named `tick`, `and`, `or` or `not`.
 - A signal's name follows a sensor's rules. One that it shares with a sensor, a switch or another

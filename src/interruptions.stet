@@ -1,6 +1,6 @@
 // What a remembering sequence keeps of its current step when the tree leaves it.
 import ./routines { NodeId, Routine }
-import ./walks { Endings, Memory, Place, Status, Statuses }
+import ./walks { Endings, Memory, Place, Status, Statuses, Walk }
 
 // The result of a line, which the sequence above it keeps until the tree comes back.
 pub data Kept { status: Status, sequence: NodeId }
@@ -12,7 +12,10 @@ pub type Interruption {
   statuses: read Statuses,
   endings: read Endings,
 
-  // The lines that succeed on the very tick that the tree leaves them.
+  // The lines that are left with nothing more to do, on the very tick that the tree leaves them.
+  worked_through: Set<NodeId> = Set(),
+
+  // Those of them that succeed, since they would have if the tick had reached them.
   pub readonly finished: Set<NodeId> = Set(),
 }
 
@@ -20,33 +23,29 @@ spec fn Interruption.is_done(self, id: NodeId) -> Bool {
   @endings.get(id) is some(:reached_goal | :took_its_ticks)
 }
 
-// Whether a line is an action that's done, or a branch that the finished lines under it complete.
+// Whether a line is an action that's done, or a branch whose work the lines under it complete.
 spec fn Interruption.has_cause_to_finish(self, id: NodeId) -> Bool {
   @is_done(id)
     or (@routine.nodes.get(id) is some(node) and match node.kind {
       :sequence | :remembering_sequence =>
-        node.children.last() is some(step) and @finished.has(step)
+        node.children.last() is some(step) and @worked_through.has(step)
       :parallel_all => every branch in node.children {
-        @finished.has(branch) or @memory.statuses.get(branch) == :succeeded
+        @worked_through.has(branch) or @memory.statuses.get(branch) == :succeeded
       }
-      :fallback | :parallel_any => any child in @finished {
+      :fallback | :parallel_any => any child in @worked_through {
         @routine.nodes.get(child) is some(own) and own.parent == id
       }
       :repeat | :condition(_) | :action(_) => false
     })
 }
 
-pub fn Interruption.new(
-  routine: Routine,
-  memory: Memory,
-  statuses: Statuses,
-  endings: Endings,
-) -> Interruption {
+pub fn Interruption.new(walk: Walk, statuses: Statuses, endings: Endings) -> Interruption {
   claim identical(result, Interruption {
-    routine,
-    memory,
+    routine: walk.routine,
+    memory: walk.memory,
     statuses,
     endings,
+    worked_through: result.worked_through,
     finished: result.finished,
   })
 
@@ -54,37 +53,53 @@ pub fn Interruption.new(
     if result.is_done(id) and not statuses.has(id) { result.finished.has(id) }
   }
 
-  claim every id in result.finished { result.has_cause_to_finish(id) }
-
-  var interruption = Interruption { routine, memory, statuses, endings }
-  for id, ending in endings {
-    if ending.is_success { interruption.finish(id) }
+  claim every id in result.worked_through { result.has_cause_to_finish(id) }
+  claim every id in result.finished {
+    result.worked_through.has(id) and walk.is_success(endings, id)
   }
 
+  var interruption = Interruption { routine: walk.routine, memory: walk.memory, statuses, endings }
+  for id, ending in endings {
+    if ending.is_success { interruption.work_through(id) }
+  }
+
+  var finished = Set<NodeId>()
+  for id in interruption.worked_through {
+    invariant every other in interruption.worked_through {
+      _rest.has(other) or not interruption.is_done(other) or finished.has(other)
+    }
+
+    is_done = endings.get(id) is some(ending) and ending.is_success
+    if is_done or walk.would_succeed(id) { finished.add(id) }
+  }
+
+  interruption.finished = finished
   interruption
 }
 
-// Counts a line as finished, and each branch above it that then has nothing more to do or check.
-fn Interruption.finish(edit self, id: NodeId) {
+// Counts a line as worked through, and each branch above it that then has no later line to go to.
+fn Interruption.work_through(edit self, id: NodeId) {
   proved require @has_cause_to_finish(id)
-  proved require every other in @finished { @has_cause_to_finish(other) }
-  claim identical(self, Interruption { ..old self, finished: @finished })
-  claim (@statuses.has(id) or @finished.has(id))
-    and every other in old @finished { @finished.has(other) }
-  claim every other in @finished { @has_cause_to_finish(other) }
+  proved require every other in @worked_through { @has_cause_to_finish(other) }
+  claim identical(self, Interruption { ..old self, worked_through: @worked_through })
+  claim (@statuses.has(id) or @worked_through.has(id))
+    and every other in old @worked_through { @worked_through.has(other) }
+  claim every other in @worked_through { @has_cause_to_finish(other) }
 
-  if @statuses.has(id) or @finished.has(id) { return }
-  @finished.add(id)
+  if @statuses.has(id) or @worked_through.has(id) { return }
+  @worked_through.add(id)
   parent = @routine.nodes[id].parent else return
   branch = @routine.nodes[parent]
-  is_finished = match branch.kind {
+  has_no_more = match branch.kind {
     :sequence | :remembering_sequence => branch.children.last() == id
-    :parallel_all => branch.children.all(child => @result(child) == :succeeded)
+    :parallel_all => branch.children.all(
+      child => @worked_through.has(child) or @memory.statuses.get(child) == :succeeded
+    )
     :fallback | :parallel_any => true
     :repeat | :condition(_) | :action(_) => false
   }
 
-  if is_finished { @finish(parent) }
+  if has_no_more { @work_through(parent) }
 }
 
 // Returns the result that a line has as the tree leaves it, unless it's partway or wasn't reached.

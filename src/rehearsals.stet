@@ -72,6 +72,10 @@ spec fn Tick.has_step(self, id: NodeId, phase: Phase) -> Bool {
   any step in @steps { step.job.node == id and step.phase == phase }
 }
 
+spec fn Tick.walk(self, routine: Routine) -> Walk {
+  Walk { routine, memory: @memory, readings: @readings }
+}
+
 spec fn compete(routine: Routine, one: NodeId, other: NodeId) -> Bool {
   opaque
   any motor in routine.motors_at(one) {
@@ -160,9 +164,7 @@ pub fn Rehearsal.tick(edit self, number: Int, recorded: [F64]) -> Tick {
   // parallel that stays ended reaches no branch that it cut short.
   claim every id, _ in result.statuses {
     walks.has_way_in(@routine, result.statuses, id)
-      and Walk { routine: @routine, memory: result.memory, readings: result.readings }.follows_rule(
-        result.statuses, id,
-      )
+      and result.walk(@routine).follows_rule(result.statuses, id)
   }
 
   // That place is the step that was running when a tick last reached the sequence.
@@ -173,7 +175,7 @@ pub fn Rehearsal.tick(edit self, number: Int, recorded: [F64]) -> Tick {
   // An interruption keeps the place, unless the step there is finished on that very tick.
   claim every id: NodeId {
     if not result.statuses.has(id) {
-      Interruption.new(@routine, result.memory, result.statuses, result.endings)
+      Interruption.new(result.walk(@routine), result.statuses, result.endings)
         .keeps_place(id, @memory.places.get(id), @memory.kept.has(id))
     }
   }
@@ -181,11 +183,7 @@ pub fn Rehearsal.tick(edit self, number: Int, recorded: [F64]) -> Tick {
   // So the place never moves past a step that would have failed, or had more to do.
   claim every id: NodeId {
     if not result.statuses.has(id) {
-      Walk { routine: @routine, memory: result.memory, readings: result.readings }.skips_nothing(
-        result.endings,
-        id,
-        @memory.place_of(id),
-      )
+      result.walk(@routine).skips_nothing(result.endings, id, @memory.place_of(id))
     }
   }
 

@@ -220,6 +220,22 @@ test "a step that still has a condition to check isn't finished" {
     == "+lift, lift, -lift, +lift = running"
 }
 
+test "nor is one that goes back to an earlier action on the tick of the interruption" {
+  expect mission("y y x y", "sequence\n fallback\n  if y\n  do pause\n do lift\ndo dodge")
+    == "+lift, lift, -lift, +lift = running"
+}
+
+test "a parallel step whose condition fails as it's left isn't passed, but keeps what's done" {
+  steps = "parallel\n if y\n do lift\ndo dodge"
+  expect mission("y y x -", steps) == "+lift, lift, -lift,  = running"
+  expect mission("y y x y", steps) == "+lift, lift, -lift, +dodge = running"
+}
+
+test "a step that would have succeeded is passed, even if a branch inside it would have failed" {
+  expect mission("y y xz y", "fallback\n sequence\n  if y\n  do lift\n if z\ndo dodge")
+    == "+lift, lift, -lift, +dodge = running"
+}
+
 test "a remembering sequence that a parallel cut short keeps its finished work" {
   expect history(
     "x x x - x",

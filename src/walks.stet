@@ -359,7 +359,7 @@ pub fn Walk.memory_after(self, statuses: Statuses, endings: Endings) -> Memory {
   claim result.ticks_run.is_empty()
   claim every id: NodeId {
     if not statuses.has(id) {
-      Interruption.new(@routine, @memory, statuses, endings)
+      Interruption.new(self, statuses, endings)
         .keeps_place(id, result.places.get(id), result.kept.has(id))
     }
   }
@@ -370,7 +370,7 @@ pub fn Walk.memory_after(self, statuses: Statuses, endings: Endings) -> Memory {
 
   claim every id, _ in statuses { stores_place(@routine, statuses, id, result.place_of(id)) }
 
-  interruption = Interruption.new(@routine, @memory, statuses, endings)
+  interruption = Interruption.new(self, statuses, endings)
   var next = Memory { kept: interruption.kept() }
   for id, _ in @memory.places {
     invariant next.ticks_run.is_empty()
