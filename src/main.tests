@@ -1152,7 +1152,7 @@ test "an action that ends without starting zeroes nothing, and its reason shows 
             * warn starts: the routine begins; `encoder > 300` is true (encoder = 400)
        2  -             1 warn         both > [retry | alarm > far > warn]
        3  0.6 leg       1 warn         both > [retry > leg | alarm > far > warn]
-            * leg starts: retry starts over
+            * leg starts: retry starts over; `blocked or encoder > 200` is false (blocked = false, encoder = 0)
             * leg zeroes encoder: the recording has 420
        4  0.6 leg       0 warn (stop)  both > [retry > leg | alarm > quiet]
             * warn is interrupted: `encoder > 300` is false (encoder = 10), so far fails
@@ -1424,4 +1424,65 @@ test "a step whose guard failed as it was left is done again, and then passed" w
 
     """
   rehearse(aim_and_shoot, readings, ran => { expect ran == CommandResult { stdout: chart } })
+}
+
+test "an action that ended without starting names that reading when it's next chosen"
+    with scenarios {
+  routine = """
+    mechanism arm
+    sensor angle
+    switch jammed
+    action hold
+      needs arm
+      run arm = 0.4
+      fail if jammed
+      until angle >= 80
+    action wave
+      needs arm
+      run arm = -0.2
+    tree
+      parallel: both
+        repeat: keep
+          do hold
+        do wave
+    """
+  readings = "tick,angle,jammed\n1,90,0\n4,70,\n6,85,\n7,60,1\n8,,0\n10,85,\n11,70,\n12,,\n"
+  chart = """
+    tick  arm            running
+       1  -0.2 wave      both > [keep | wave]
+            * hold is done without starting: `angle >= 80` is true (angle = 90)
+            * wave starts: the routine begins
+       4  0 wave (stop)  both > [keep > hold (waiting) | wave (waiting)]
+            * wave is interrupted: hold has priority for arm
+            * hold is chosen: keep starts over; `angle >= 80` is false (angle = 70)
+            * hold waits: wave is using arm for its stop step
+            * wave waits: hold has priority for arm
+       5  0.4 hold       both > [keep > hold | wave (waiting)]
+            * hold starts: it now has arm
+       6  0 hold (stop)  both > [keep | wave (waiting)]
+            * hold is done: `angle >= 80` is true (angle = 85)
+            * wave waits: hold is using arm for its stop step
+       7  -0.2 wave      both > [keep | wave]
+            * hold fails without starting: `jammed` is true
+            * wave starts: it now has arm
+       8  0 wave (stop)  both > [keep > hold (waiting) | wave (waiting)]
+            * wave is interrupted: hold has priority for arm
+            * hold is chosen: keep starts over; `jammed` is false
+            * hold waits: wave is using arm for its stop step
+            * wave waits: hold has priority for arm
+       9  0.4 hold       both > [keep > hold | wave (waiting)]
+            * hold starts: it now has arm
+      10  0 hold (stop)  both > [keep | wave (waiting)]
+            * hold is done: `angle >= 80` is true (angle = 85)
+            * wave waits: hold is using arm for its stop step
+      11  0.4 hold       both > [keep > hold | wave (waiting)]
+            * hold starts: keep starts over
+            * wave waits: hold has priority for arm
+
+    The readings end at tick 12, with the routine still running: hold.
+
+    """
+  rehearse(routine, readings, ran => {
+    expect ran == CommandResult { stdout: chart }
+  }, options: "--changes")
 }
