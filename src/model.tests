@@ -387,6 +387,8 @@ pub data Act {
 
 pub fn Act.is_running(self) -> Bool { @step == "start" or @step == "proceed" }
 
+pub fn Act.has_ended_without_starting(self) -> Bool { @has_ended and @ran == 0 }
+
 pub fn Act.is_waiting(self) -> Bool { @is_wanted and not @is_running() }
 
 // All that should be printed about a tick. It has a mark for each line of the tree, from line 2 on.

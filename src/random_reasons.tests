@@ -42,8 +42,7 @@ fn View.events(self, act: Act) -> List<Text> {
 
   if act.has_ended {
     is_old_news = @before() is some(before)
-      and before.act(act.name).has_ended
-      and before.act(act.name).ran == 0
+      and before.act(act.name).has_ended_without_starting()
       and before.mark(act.name) == @mark(act.name)
     return if is_old_news { [] } else { ["{result} without starting"] }
   }
@@ -170,6 +169,20 @@ test "each event is told once, with a reason that's true" (seed: u64) {
         expect view.obstacles(act).has(last_obstacles.get(act.name) else "")
       } else {
         _ = last_obstacles.swap_remove(act.name)
+      }
+    }
+  }
+}
+
+test "when an ending no longer keeps an action from starting, the reason ends with it" (seed: u64) {
+  trial = random_routines.trial_of(seed, each(model.Shape.all))
+  var narrator = Narrator.new(trial.routine)
+  for at, tick in trial.ticks {
+    for told in narrator.explain(tick).map(line => read_back(line)) {
+      before = View { trial, at }.before() else continue
+      act = before.act(told.name)
+      if act.has_ended_without_starting() and told.event is "starts" | "is chosen" {
+        expect told.reason.ends_with("; {before.why_ended(act).replace("true", "false")}")
       }
     }
   }

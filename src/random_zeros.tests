@@ -125,20 +125,31 @@ test "each zero is told right under its action's start, and no other is" (seed: 
   }
 }
 
-// Returns what a sensor read in the conditions that a sentence tells of.
-fn Moment.reading_in(self, sentence: Str, name: Str) -> Int {
-  if sentence.starts_with("z turns ") { return value_of(@recorded, name) }
-  is_own = @frame.acts.any(act => sentence.starts_with("{act.name} ") and act.deed.zeroes.has(name))
-  if is_own and sentence.contains(" without starting: ") { 0 } else { value_of(@readings, name) }
+// Returns what a sensor read in the condition that one of a sentence's causes tells of.
+fn Trial.reading_in(self, tick: Size, sentence: Str, is_last_cause: Bool, name: Str) -> Int {
+  moment = @moments[tick]
+  if sentence.starts_with("z turns ") { return value_of(moment.recorded, name) }
+  at = moment.frame.acts.find_where(act => sentence.starts_with("{act.name} "))
+    else panic("no action in {sentence}")
+  was_held_back = tick > 0 and @moments[tick - 1].frame.acts[at].has_ended_without_starting()
+  is_own = sentence.contains(" without starting: ") or (was_held_back and is_last_cause)
+  if is_own and moment.frame.acts[at].deed.zeroes.has(name) {
+    0
+  } else {
+    value_of(moment.readings, name)
+  }
 }
 
 test "each reason shows the value that its condition read" (seed: u64) {
   trial = trial_of(seed, each(Shape.all))
   for tick, sentences in trial.rehearse().0 {
     for sentence in sentences {
-      for gauge in Gauge.all {
-        shown = "({gauge.name} = {show(trial.moments[tick].reading_in(sentence, gauge.name))})"
-        expect sentence.count(shown) == sentence.count("({gauge.name} = ")
+      causes = sentence.split_text("; ").list()
+      for at, cause in causes {
+        for gauge in Gauge.all {
+          reading = trial.reading_in(tick, sentence, at == causes.size - 1, gauge.name)
+          expect cause.count("({gauge.name} = {show(reading)})") == cause.count("({gauge.name} = ")
+        }
       }
     }
   }
