@@ -43,6 +43,9 @@
 - If several endings hold at once, `fail if` wins, then `until`, then `takes`, then `timeout`.
 - An action whose `until` or `fail if` already holds ends without starting, and has no stop step.
   Nor has one that was only waiting.
+- If an action ends without starting, and starts or is chosen on the very next tick, its reason ends
+  with the `until` or `fail if` that had ended it, with the values that it reads now. That holds
+  even if the earlier tick had no line for it.
 - Ticks spent waiting don't count toward `takes` or `timeout`. An interrupted action counts from 0
   when it starts again.
 - If a parallel branch takes an action's mechanism, only that action starts over. The sequence that

@@ -50,14 +50,14 @@ pub fn Narrator.explain(edit self, tick: Tick) -> List<Text> {
   for step in tick.steps {
     if step.phase != :start { continue }
     id = step.job.node
-    lines.push(scene.start(step.job))
+    lines.push(scene.start(step.job, @skips.get(id)))
     lines.append(@routine.action_at(id).zeroes.map(sensor => scene.zeroing(id, sensor)))
   }
 
   for wait in tick.waits {
     id = wait.job.node
     if not scene.was_running(id) {
-      lines.push("{scene.name(id)} is chosen: {scene.why_chosen(id)}")
+      lines.push("{scene.name(id)} is chosen: {scene.why_chosen(id, @skips.get(id))}")
     }
 
     if not @waits.has(wait) { lines.push("{scene.name(id)} waits: {scene.obstacle(wait)}") }
@@ -103,7 +103,7 @@ fn Scene.reached_children(self, id: NodeId) -> List<NodeId> {
 
 fn Scene.stop(self, id: NodeId) -> Text {
   if @tick.endings.get(id) is some(ending) {
-    return "{@name(id)} {if ending.is_success { "is done" } else { "fails" }}: {@why_ended(id, ending)}"
+    return "{@name(id)} {if ending.is_success { "is done" } else { "fails" }}: {@explain_ending(id, ending)}"
   }
 
   reason = if @tick.wait_of(id) is some(wait) { @obstacle(wait) } else { @why_left(id) }
@@ -112,14 +112,14 @@ fn Scene.stop(self, id: NodeId) -> Text {
 
 fn Scene.skip(self, id: NodeId, ending: Ending) -> Text {
   event = if ending.is_success { "is done" } else { "fails" }
-  "{@name(id)} {event} without starting: {@why_ended(id, ending)}"
+  "{@name(id)} {event} without starting: {@explain_ending(id, ending)}"
 }
 
-fn Scene.start(self, job: Job) -> Text {
+fn Scene.start(self, job: Job, last_skip: Ending?) -> Text {
   reason = if @was_running(job.node) {
     "it now has {@mechanisms(job.needs)}"
   } else {
-    @why_chosen(job.node)
+    @why_chosen(job.node, last_skip)
   }
 
   "{@name(job.node)} starts: {reason}"
@@ -130,7 +130,8 @@ fn Scene.zeroing(self, id: NodeId, sensor: Size) -> Text {
   "{@name(id)} zeroes {name}: the recording has {@tick.recorded[sensor]}"
 }
 
-fn Scene.why_ended(self, id: NodeId, ending: Ending) -> Text {
+// Says how the line behind an ending stands on this tick.
+fn Scene.explain_ending(self, id: NodeId, ending: Ending) -> Text {
   action = @routine.action_at(id)
   ticks_run = @tick.memory.ticks_run.get(id) else 0
   ticks = ticks_run.with_noun("tick", "ticks")
@@ -178,7 +179,13 @@ fn Scene.why_left(self, id: NodeId) -> Text {
 }
 
 // Says what has changed on the way from the root to an action that wasn't wanted on the last tick.
-fn Scene.why_chosen(self, id: NodeId) -> Text { @causes_above(id).join("; ") }
+// If it ended without starting on that tick, the last cause is the condition that no longer ends
+// it.
+fn Scene.why_chosen(self, id: NodeId, last_skip: Ending?) -> Text {
+  var causes = @causes_above(id)
+  if last_skip is some(ending) { causes.push(@explain_ending(id, ending)) }
+  causes.join("; ")
+}
 
 fn Scene.causes_above(self, id: NodeId) -> List<Text> {
   memory = @tick.memory

@@ -63,6 +63,15 @@ test "what goes on unchanged is said once" {
   expect last_reasons("y y", "repeat\n do reach").is_empty()
 }
 
+test "a start names the ending that held it back, and only on the very next tick" {
+  tree = "repeat: keep\n do reach"
+  expect last_reasons("y y y -", tree) == ["reach starts: keep starts over; `y` is false"]
+  expect last_reasons("y yz -", tree) == ["reach starts: keep starts over; `z` is false"]
+  expect last_reasons("- y -", tree) == ["reach starts: keep starts over"]
+  expect last_reasons("y - - -", "repeat: keep\n sequence\n  do reach\n  do lift")
+    == ["reach starts: keep starts over"]
+}
+
 test "a choice that's withdrawn before it could start" {
   expect last_reasons("- x -", "fallback\n sequence: escape\n  if x\n  do dodge\n do cruise")
     == ["dodge is called off: `x` is false, so escape fails", "cruise starts: `x` is false"]
