@@ -1486,3 +1486,30 @@ test "an action that ended without starting names that reading when it's next ch
     expect ran == CommandResult { stdout: chart }
   }, options: "--changes")
 }
+
+test "empty rows above the header are skipped" with scenarios {
+  routine = """
+    mechanism arm
+    sensor angle
+    action hold
+      needs arm
+      run arm = 0.4
+      until angle >= 80
+    tree
+      repeat
+        do hold
+    """
+  readings = ",\n \n\n , ,\ntick,angle\n1,70\n,\n3,85\n"
+  chart = """
+    tick  arm            running
+       1  0.4 hold       repeat@8 > hold
+            * hold starts: the routine begins
+       2  0.4 hold       repeat@8 > hold
+       3  0 hold (stop)  repeat@8
+            * hold is done: `angle >= 80` is true (angle = 85)
+
+    The readings end at tick 3, with the routine still running.
+
+    """
+  rehearse(routine, readings, ran => { expect ran == CommandResult { stdout: chart } })
+}
