@@ -112,6 +112,29 @@ test "blank lines above the header move every mistake down with it" {
     == "{(line.to_int() else panic("a line")) + 2}:{message}"
 }
 
+// Returns the rows that are read, or else the mistake.
+fn outcome_of(lines: [Text]) -> Text {
+  script = parse(lines.join("\n"), declared) catch e { return "{e.line}: {e.message}" }
+  "{script.rows}"
+}
+
+test "anywhere in a file, a row of only commas and spaces is the same as a blank line" (seed: u64) {
+  var rng = random.new(seed), with_rows = List<Text>(), with_blanks = List<Text>()
+  header = each("tick,distance,bumper", ",bumper,tick,distance", "tick,distance", "")
+  rows = each("1,5,0\n3,,1", "x,1,2,5\n,0,3,", "1,5,2", "")
+  for line in "{header}\n{rows}\n".split('\n') {
+    for _ in 0..rng.below(3) {
+      with_rows.push(List.filled_by(1 + rng.below(6), _ => [",", " "][rng.below(2)]).join(""))
+      with_blanks.push("")
+    }
+
+    with_rows.push(line)
+    with_blanks.push(line)
+  }
+
+  expect outcome_of(with_rows) == outcome_of(with_blanks)
+}
+
 type Gap = Int where 1 <= it <= 2_000_000_000_000
 
 test "readings are refused at the first row that's over a million ticks after the last" (
