@@ -110,7 +110,8 @@
 - A switch's reading is true, false, 1 or 0, in any case. A tick is a whole number from 0 up. Every
   sensor needs a reading in the first row.
 - `tick` and each sensor have just one column, but ignored columns may share a name. A row needs a
-  cell for every column. One with only commas and spaces is skipped.
+  cell for every column. One with only commas and spaces is skipped, above the header or below it,
+  but still counts toward a mistake's line number.
 - Lines and conditions may nest 500 levels deep, so that the stack can't overflow.
 - Both files have to be UTF-8, even in comments and ignored columns. A line that isn't is a mistake.
 - Lines end with LF or CR LF. A lone CR between two lines is a mistake in either file.

@@ -29,15 +29,17 @@ pub fn parse(text: Str, sensors: [Sensor]) -> Script {
 fn parse_rows(text: Str, sensors: [Sensor]) -> Script {
   // `csv.named_reader` would refuse a repeated name even among the columns that are ignored.
   var reader = csv.reader(text, ',')
-  _ = reader.next()  // In an empty file, the header has no names.
-  header = Header { line: reader.line, names: reader.row.map(name => "{name.trim()}") }
+  header = if next_filled_row(edit reader) {
+    Header { line: reader.line, names: reader.row.map(name => "{name.trim()}") }
+  } else {
+    Header { line: 1, names: [] }
+  }
+
   tick_column = header.column_named("tick")
   columns = sensors.map(sensor => header.column_named(sensor.name))
 
   var rows = List<Row>()
-  while reader.next() {
-    // A spreadsheet saves an empty row as a line of commas.
-    if reader.row.all(cell => cell.is_blank()) { continue }
+  while next_filled_row(edit reader) {
     if reader.row.size != header.names.size {
       fail Mistake {
         line: reader.line,
@@ -60,6 +62,15 @@ fn parse_rows(text: Str, sensors: [Sensor]) -> Script {
   }
 
   Script { rows }
+}
+
+// Like `reader.next`, but skips empty rows, which a spreadsheet saves as lines of commas.
+fn next_filled_row(edit reader: csv.Reader) -> Bool {
+  while reader.next() {
+    if reader.row.any(cell => not cell.is_blank()) { return true }
+  }
+
+  false
 }
 
 type Header { line: Int, names: List<Text> }
