@@ -1513,3 +1513,22 @@ test "empty rows above the header are skipped" with scenarios {
     """
   rehearse(routine, readings, ran => { expect ran == CommandResult { stdout: chart } })
 }
+
+test "a label that ends as a line's name does is a mistake" with scenarios {
+  routine = """
+    mechanism drive
+    action go
+      needs drive
+      takes 1
+    tree
+      sequence: go@8
+        do go
+        do go
+    """
+  rehearse(routine, "tick\n1\n6\n", ran => {
+    expect ran == CommandResult {
+      exit_code: 1,
+      stderr: "rehearse: a.tree:6: a label can't end in `@8`, since the chart names lines that way\n",
+    }
+  })
+}
