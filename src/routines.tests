@@ -1,3 +1,5 @@
+import random
+
 fn mistake_in(text: Str) -> Text {
   _ = parse(text) catch e { return "{e.line}: {e.message}" }
   "no mistake"
@@ -87,6 +89,35 @@ test "a label is refused just when moving its colon past one word makes another 
   } else {
     top = parse(written).nodes[0]
     expect top.name == label and top.kind == parse(with_branch(branch)).nodes[0].kind
+  }
+}
+
+test "whatever the labels, no two branches or actions share a name" (seed: u64) {
+  var rng = random.new(seed), text = "action go\ntree\n sequence\n  do go\n"
+  for _ in 0..3 {
+    var label: Text = ["", "go", "sequence"][rng.below(3)]
+    for _ in 0..rng.below(3) {
+      label.add(["@{3 + rng.below(8)}", "@", "4", "x"][rng.below(4)])
+    }
+
+    text.add("  sequence: {label}\n   do go\n")
+  }
+
+  routine = parse(text) catch e {
+    expect e.message.starts_with("a label can't end in `@")
+    return
+  }
+
+  expect Set.of(routine.nodes.map(node => node.name)).size == routine.nodes.size
+}
+
+test "a label with an @ is refused just when digits alone follow it" {
+  branch = each("sequence", "sequence remember", "fallback", "parallel", "parallel any", "repeat")
+  (start, end) = (each("", "go", "a@b ", "a@1"), each("@8", "@007", "@99999999999999999999"))
+  expect mistake_in(with_branch("{branch}: {start}{end}{each("", " # note")}"))
+    == "3: a label can't end in `{end}`, since the chart names lines that way"
+  for label in ["@", "go@", "go8", "go@8a", "go@ 8", "go@-8", "go@+8", "go@8.5", "@8 go", "go@8@"] {
+    expect parse(with_branch("{branch}: {label}")).nodes[0].name == label
   }
 }
 
