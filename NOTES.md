@@ -28,6 +28,7 @@
 12. While a parallel stays ended, a branch that it cut short never succeeds, fails or loses its
     place.
 13. As a remembering sequence is left, its place never moves past a step that would have failed.
+14. No two branches or actions share a name in the chart.
 
 ## Other rules
 - A stop step counts as controlling its mechanisms. So a replacement that needs one of them starts
@@ -84,8 +85,8 @@
 - The chart's tick column is as wide as the readings' last tick, or its title if that's wider.
 - When the readings run out, the actions that are running are listed, and aren't stopped.
 - A plain `sequence` whose label is just `remember`, or begins with `remember:`, is a mistake, and
-  so is a plain `parallel` with `any`. Other labels are allowed, such as `any order` or `any :
-  both`.
+  so is a plain `parallel` with `any`. So is any label that ends in `@` and one or more digits.
+  Other labels are allowed, such as `any order`, `any : both` or `go@home`.
 - Names are ASCII letters, digits and `_`, and may be used above their declarations. A sensor can't
   be named `tick`, `and`, `or` or `not`.
 - A signal's name follows a sensor's rules. One that it shares with a sensor, a switch or another

@@ -255,6 +255,12 @@ fn Routine.parse_node(self, take words: Words) -> (Kind, Text) {
     fail words.mistake("`{word}` goes before the colon: write `{keyword} {label}`")
   }
 
+  if label.cut_last('@').1 is some(end)
+      and not end.is_empty()
+      and end.bytes.all(c => c.is_digit()) {
+    fail words.mistake("a label can't end in `@{end}`, since the chart names lines that way")
+  }
+
   (kind, if label.is_empty() { "{keyword}@{words.line}" } else { label })
 }
 
