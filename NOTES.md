@@ -1,12 +1,7 @@
 # Notes
 
 ## Open questions about the spec
-- **Should a signal read a zeroed sensor from its zero?** The ticket for `zero` says that conditions
-  "anywhere in the routine" do, but rule 9 says that a signal never depends on what the tree did,
-  and the ticket doesn't name that rule. So rule 9 is kept: a signal's `on` and `off` lines read the
-  recorded values, and its line in the chart shows those. After `zero encoder`, a signal with
-  `on encoder >= 100` may then be on while `if encoder >= 100` is false. To have signals follow the
-  zero, rule 9 has to be changed.
+None.
 
 ## Rules that must always hold
 1. Two actions never control the same mechanism in one tick.
@@ -70,8 +65,15 @@
   step, or has ended and is left or started over. So the next round of a `repeat` does it afresh.
 - A kept result adds no line to the chart, and isn't named in a reason, since it isn't new.
 - A remembering sequence that succeeded stays done for as long as each tick reaches it. One that
-  failed doesn't do its earlier actions again, but rechecks its earlier steps that have no actions,
-  and goes back to one that fails. Either forgets its place once it's left or started over.
+  failed rechecks the step that failed, and its earlier steps that have no actions. While those
+  earlier steps succeed, it doesn't do its earlier actions again. Either forgets its place once it's
+  left or started over.
+- If one of those earlier steps fails, even for one tick, the failed sequence goes back to it. It
+  then does all the steps after it again, including actions that it had finished.
+- A remembering sequence whose last step finishes just as it's left hasn't succeeded yet. It
+  succeeds when it's next reached, without doing anything, even in the next round of a `repeat`. But
+  if that also finished a step of a remembering sequence around it, it's forgotten as that one moves
+  on.
 - A parallel rechecks the conditions in its finished branches. When it ends, it cuts short the
   branches that are still running or were about to start, and those start nothing on that tick. A
   branch that ends on the same tick isn't cut short.
@@ -91,6 +93,9 @@
   be named `tick`, `and`, `or` or `not`.
 - A signal's name follows a sensor's rules. One that it shares with a sensor, a switch or another
   signal is a mistake at the later declaration. It may share one with an action or a mechanism.
+- A signal reads the recording, even after a `zero`, and its line in the chart shows the recorded
+  values. So after `zero encoder`, a signal with `on encoder >= 100` may be on while
+  `if encoder >= 100` is false.
 - Before the first tick, a signal has counted nothing. `starts on` isn't a change, so it gets no
   line in the chart, but a change on the first tick does.
 - With no `off` line, a signal that `starts on` stays on for as long as its `on` condition is true,

@@ -157,6 +157,13 @@ test "a remembering sequence that's complete is passed by, until it's started ov
   ) == "+lift, lift, -lift +dodge, dodge, -dodge, , +lift = running"
 }
 
+test "a remembering sequence whose last step finishes as it's left succeeds when it's next reached" {
+  expect history(
+    "x x - - x",
+    "repeat\n sequence\n  if x\n  sequence remember\n   do lift\n  do dodge",
+  ) == "+lift, lift, -lift, , +dodge = running"
+}
+
 test "a remembering sequence that failed lets a fallback go on, until it's called for anew" {
   expect history(
     "x x xz x x - x",
