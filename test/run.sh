@@ -45,6 +45,29 @@ printf 'tick,bumper\n1,1\n2,0\n' > two.csv
 "$PROGRAM" deep.tree two.csv > out
 expect_count 1 'idle is interrupted'
 
+# The deepest parallels, which end and go on by turns. A walk that visited a branch twice would hang.
+awk 'BEGIN {
+  print "switch safe\naction idle\ntree\n fallback"
+  indent = " "
+  for (depth = 2; depth < 500; depth++) { indent = indent " "; print indent "parallel" }
+  print indent " if safe\n" indent " do idle\n  do idle"
+}' > nested.tree
+awk 'BEGIN { print "tick,safe"; for (t = 1; t <= 100; t++) print t "," (t % 2) }' > flicker.csv
+"$PROGRAM" nested.tree flicker.csv > out
+expect_count 99 ' is interrupted: '
+
+# The deepest step, whose guard fails each time that it's left with its action just done.
+awk 'BEGIN {
+  print "switch safe\naction aim\n takes 1\naction shoot\ntree\n repeat\n  sequence\n   if safe"
+  indent = "   "
+  print indent "sequence remember"
+  for (depth = 4; depth < 500; depth++) { indent = indent " "; print indent "sequence" }
+  print indent " if safe\n" indent " do aim\n    do shoot"
+}' > guarded.tree
+"$PROGRAM" guarded.tree flicker.csv > out
+expect_count 50 'aim is done'
+expect_count 0 'shoot'
+
 # 500 parallel actions that take turns with one mechanism.
 awk 'BEGIN {
   print "mechanism arm\naction nudge\n needs arm\n takes 1\ntree\n parallel"
