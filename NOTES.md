@@ -1,8 +1,5 @@
 # Notes
 
-## Open questions about the spec
-None.
-
 ## Rules that must always hold
 1. Two actions never control the same mechanism in one tick.
 2. An interrupted action runs its stop step exactly once, before its replacement starts.
@@ -46,7 +43,8 @@ None.
   when it starts again.
 - If a parallel branch takes an action's mechanism, only that action starts over. The sequence that
   it's in is still running, and doesn't repeat its earlier actions.
-- An action that's outranked for one mechanism holds none, so a lower one may use the others.
+- An action that's outranked for one mechanism holds none, so a lower one may use the others. One
+  that waits only for a stop step does interrupt a lower one, each time, even if it never starts.
 - A choice that lasts only for the tick of another's stop step is called off, and never starts. To
   react to a reading that lasts one tick, use `sequence remember`.
 - An action that ends on the tick that the tree leaves it is done or failed, and not interrupted. If
@@ -118,6 +116,7 @@ None.
 - `tick` and each sensor have just one column, but ignored columns may share a name. A row needs a
   cell for every column. One with only commas and spaces is skipped, above the header or below it,
   but still counts toward a mistake's line number.
+- A quoted cell may span lines, as in any CSV file. Those lines are its text, and not rows.
 - Lines and conditions may nest 500 levels deep, so that the stack can't overflow.
 - Both files have to be UTF-8, even in comments and ignored columns. A line that isn't is a mistake.
 - Lines end with LF or CR LF. A lone CR between two lines is a mistake in either file.
