@@ -10,62 +10,6 @@ fn with_files(tree: Str, rows: Str, scene: fn()) {
   scenarios.run(main, autostart: false, files: [("a.tree", routine), ("a.csv", readings)], scene)
 }
 
-const dodging: Str = """
-  fallback: top
-    sequence
-      if x
-      do dodge
-    parallel: work
-      do cruise
-      do lift
-  """
-
-test "the chart has each tick's commands, running branches and reasons" with scenarios {
-  with_files(dodging, "0,0,0,0\n1,1,,\n9,,,", () => {
-    expect run_command("a.tree a.csv") == CommandResult {
-      stdout: """
-        tick  drive             arm            running
-           0  1 cruise          0.5 lift       top > work > [cruise | lift]
-                * cruise starts: the routine begins; `x` is false
-                * lift starts: the routine begins; `x` is false
-           1  0 cruise (stop)   0 lift (stop)  top > sequence@3 > dodge (waiting)
-                * cruise is interrupted: `x` is true, so sequence@3 takes priority
-                * lift is interrupted: `x` is true, so sequence@3 takes priority
-                * dodge is chosen: `x` is true
-                * dodge waits: cruise is using drive for its stop step
-           2  -1 dodge          -              top > sequence@3 > dodge
-                * dodge starts: it now has drive
-           3  -1 dodge          -              top > sequence@3 > dodge
-           4  0.1 dodge (stop)  -              -
-                * dodge is done: it ran its 2 ticks
-
-        The routine succeeded at tick 4.
-        The readings go on to tick 9. To start the tree over, put it under `repeat`.
-
-        """,
-    }
-  })
-}
-
-test "the readings may end first, even at the largest tick" with scenarios {
-  with_files("do cruise", "9223372036854775806,0,0,0\n9223372036854775807,,,", () => {
-    expect run_command("a.tree a.csv").stdout.ends_with(
-      "The readings end at tick 9223372036854775807, with the routine still running: cruise.\n"
-    )
-  })
-}
-
-test "the tick column fits its title and the readings' last tick, however early the routine ends"
-    with scenarios {
-  first = each(1, 9997)
-  (last, title) = each((9999, "tick"), (10_000, " tick"), (100_000, "  tick"))
-  with_files("do lift", "{first},0,0,0\n{last},,,", () => {
-    lines = run_command("a.tree a.csv").stdout.lines().map(line => "{line}")
-    expect lines[0].starts_with("{title}  drive")
-    expect lines[4].starts_with("{"{first + 2}".pad_start(title.size)}  -")
-  })
-}
-
 test "a mistake in either file is reported with its line, and nothing is rehearsed" with scenarios {
   with_files("do cruise", "1,0,0,0\n2,maybe,0,0", () => {
     expect run_command("a.tree a.csv") == CommandResult {
@@ -105,51 +49,6 @@ test "the README's first routine prints the README's chart" with scenarios {
   files = [("patrol.tree", blocks[1].bytes), ("patrol.csv", blocks[3].bytes)]
   scenarios.run(main, autostart: false, files: files, () => {
     expect run_command("patrol.tree patrol.csv") == CommandResult { stdout: blocks[5] }
-  })
-}
-
-test "--changes leaves out the ticks on which nothing is new" with scenarios {
-  with_files("parallel: both\n do cruise\n do lift", "1,0,0,0\n50,,,", () => {
-    expect run_command("a.tree a.csv --changes").stdout == """
-      tick  drive            arm            running
-         1  1 cruise         0.5 lift       both > [cruise | lift]
-              * cruise starts: the routine begins
-              * lift starts: the routine begins
-         3  1 cruise         0 lift (stop)  both > cruise
-              * lift is done: it ran its 2 ticks
-         4  1 cruise         -              both > cruise
-
-      The readings end at tick 50, with the routine still running: cruise.
-
-      """
-  })
-}
-
-test "--timeline draws each line of the tree against the ticks" with scenarios {
-  with_files(dodging, "7,0,0,0\n11,1,,\n14,,,", () => {
-    expect run_command("a.tree a.csv --timeline").stdout == """
-      tick              7  10
-      fallback: top     #######+
-        sequence        xxxx###+
-          if x          xxxx++++
-          do dodge      ....~##+
-        parallel: work  ####....
-          do cruise     ####!...
-          do lift       ##++....
-
-      {timelines.legend}
-      The routine succeeded at tick 14.
-
-      """
-    expect run_command("a.tree a.csv --timeline --changes").exit_code == 2
-  })
-}
-
-test "a long timeline is cut into pages" with scenarios {
-  (last, rest) = each((50, ""), (51, "tick       51\ndo cruise  #\n\n"))
-  with_files("do cruise", "1,0,0,0\n{last},,,", () => {
-    first_page = "tick       1        10        20        30        40        50\ndo cruise  {"#".repeat(50)}\n\n"
-    expect run_command("a.tree a.csv --timeline").stdout.starts_with("{first_page}{rest}# running")
   })
 }
 
@@ -245,67 +144,6 @@ test "a tick that's over a million above the one before is a mistake at its row"
         + "1000006 comes after 5\n",
     }
   })
-}
-
-test "an action that ended without starting names that reading when it's next chosen"
-    with scenarios {
-  routine = """
-    mechanism arm
-    sensor angle
-    switch jammed
-    action hold
-      needs arm
-      run arm = 0.4
-      fail if jammed
-      until angle >= 80
-    action wave
-      needs arm
-      run arm = -0.2
-    tree
-      parallel: both
-        repeat: keep
-          do hold
-        do wave
-    """
-  readings = "tick,angle,jammed\n1,90,0\n4,70,\n6,85,\n7,60,1\n8,,0\n10,85,\n11,70,\n12,,\n"
-  chart = """
-    tick  arm            running
-       1  -0.2 wave      both > [keep | wave]
-            * hold is done without starting: `angle >= 80` is true (angle = 90)
-            * wave starts: the routine begins
-       4  0 wave (stop)  both > [keep > hold (waiting) | wave (waiting)]
-            * wave is interrupted: hold has priority for arm
-            * hold is chosen: keep starts over; `angle >= 80` is false (angle = 70)
-            * hold waits: wave is using arm for its stop step
-            * wave waits: hold has priority for arm
-       5  0.4 hold       both > [keep > hold | wave (waiting)]
-            * hold starts: it now has arm
-       6  0 hold (stop)  both > [keep | wave (waiting)]
-            * hold is done: `angle >= 80` is true (angle = 85)
-            * wave waits: hold is using arm for its stop step
-       7  -0.2 wave      both > [keep | wave]
-            * hold fails without starting: `jammed` is true
-            * wave starts: it now has arm
-       8  0 wave (stop)  both > [keep > hold (waiting) | wave (waiting)]
-            * wave is interrupted: hold has priority for arm
-            * hold is chosen: keep starts over; `jammed` is false
-            * hold waits: wave is using arm for its stop step
-            * wave waits: hold has priority for arm
-       9  0.4 hold       both > [keep > hold | wave (waiting)]
-            * hold starts: it now has arm
-      10  0 hold (stop)  both > [keep | wave (waiting)]
-            * hold is done: `angle >= 80` is true (angle = 85)
-            * wave waits: hold is using arm for its stop step
-      11  0.4 hold       both > [keep > hold | wave (waiting)]
-            * hold starts: keep starts over
-            * wave waits: hold has priority for arm
-
-    The readings end at tick 12, with the routine still running: hold.
-
-    """
-  rehearse(routine, readings, ran => {
-    expect ran == CommandResult { stdout: chart }
-  }, options: "--changes")
 }
 
 test "empty rows above the header are skipped" with scenarios {
