@@ -1,193 +1,22 @@
-// These tests run the real main on a simulated machine.
-import server/scenarios { CommandResult, run_command }
-import ./end_to_end/resuming { shoot_and_leave }
+// The command line, and README.md's example. The command's other tests are in end_to_end/, with a
+// file for each subject.
+import server/scenarios { CommandResult }
+import ./end_to_end/command { printed, rehearse }
 import ./fixtures
 
-// Runs a test's commands beside the files a.tree and a.csv.
-fn with_files(tree: Str, rows: Str, scene: fn()) {
-  routine = fixtures.routine_text(tree)
-  readings = "tick,x,y,z\n{rows}"
-  scenarios.run(main, autostart: false, files: [("a.tree", routine), ("a.csv", readings)], scene)
-}
+with scenarios
 
-test "a mistake in either file is reported with its line, and nothing is rehearsed" with scenarios {
-  with_files("do cruise", "1,0,0,0\n2,maybe,0,0", () => {
-    expect run_command("a.tree a.csv") == CommandResult {
-      exit_code: 1,
-      stderr: "rehearse: a.csv:3: `x` reads true, false, 1 or 0, but found `maybe`\n",
-    }
-
-    swapped = run_command("a.csv a.tree")
-    expect swapped.exit_code == 1 and swapped.stdout == ""
-    expect swapped.stderr.starts_with("rehearse: a.csv:1: expected `mechanism`")
-  })
-}
-
-test "a missing file or argument exits with 2" with scenarios {
-  with_files("do cruise", "1,0,0,0", () => {
-    expect run_command("a.tree b.csv")
-      == CommandResult { exit_code: 2, stderr: "rehearse: b.csv: no such file or folder\n" }
-    expect run_command("a.tree").exit_code == 2
-    expect run_command("--help").stdout.contains("ROUTINE READINGS")
-  })
-}
-
-test "text that isn't UTF-8 is a mistake at its line" with scenarios {
-  with_files("do cruise", "1,0,0,0", () => {
-    scenarios.write_file("a.csv", concat(["tick,x,y,z,note\n1,0,0,0,90", [0xb0]]))
-    expect run_command("a.tree a.csv") == CommandResult {
-      exit_code: 1,
-      stderr: "rehearse: a.csv:2: this line isn't UTF-8 text: save the file as UTF-8\n",
-    }
-  })
+test "a missing file or argument exits with 2" {
+  (routine, readings) = (fixtures.routine_text("do cruise"), "tick,x,y,z\n1,0,0,0")
+  expect rehearse(routine, readings, operands: "a.tree b.csv")
+    == CommandResult { exit_code: 2, stderr: "rehearse: b.csv: no such file or folder\n" }
+  expect rehearse(routine, readings, operands: "a.tree").exit_code == 2
+  expect rehearse(routine, readings, "--help", operands: "").stdout.contains("ROUTINE READINGS")
 }
 
 const readme: [u8] = embed "../README.md"
 
-test "the README's first routine prints the README's chart" with scenarios {
+test "the README's first routine prints the README's chart" {
   blocks = readme.utf8_lossy().split_text("```\n").map(block => "{block}")
-  files = [("patrol.tree", blocks[1].bytes), ("patrol.csv", blocks[3].bytes)]
-  scenarios.run(main, autostart: false, files: files, () => {
-    expect run_command("patrol.tree patrol.csv") == CommandResult { stdout: blocks[5] }
-  })
-}
-
-const example_routine: [u8] = embed "../examples/score.tree"
-const example_readings: [u8] = embed "../examples/score.csv"
-
-// Changes one byte, or cuts the text there.
-fn damage(whole: [u8], position: u16, new_byte: u8?) -> Text {
-  var bytes = copy whole
-  at = Int(position) % bytes.size
-  if new_byte is some(byte) { bytes[at] = byte } else { bytes.truncate(at) }
-  bytes.utf8_lossy()
-}
-
-test "a damaged file is rehearsed, or refused at one of its lines" (
-  is_routine: Bool,
-  position: u16,
-  new_byte: u8?,
-) {
-  damaged = damage(if is_routine { example_routine } else { example_readings }, position, new_byte)
-  {
-    routine = routines.parse(if is_routine { damaged } else { example_routine.utf8_lossy() })
-    script = scripts.parse(
-      if is_routine { example_readings.utf8_lossy() } else { damaged },
-      routine.recorded_sensors(),
-    )
-    var chart = Chart.new(routine, script.last_tick(), only_changes: false)
-    _ = rehearsals.run(routine, script, tick => { expect chart.add(tick).ends_with("\n") })
-  } catch e {
-    expect 1 <= e.line <= max(damaged.lines().size, 1)
-  }
-}
-
-// Unlike the test above, this gives the damaged bytes to the program just as they are.
-test "whatever byte a file has, it's rehearsed or else refused with a line and no chart" (
-  is_routine: Bool,
-  position: u16,
-  new_byte: u8,
-) with scenarios {
-  name = if is_routine { "a.tree" } else { "a.csv" }
-  var bytes = copy if is_routine { example_routine } else { example_readings }
-  at = Int(position) % bytes.size
-  bytes[at] = new_byte
-  files = [("a.tree", example_routine), ("a.csv", example_readings)]
-  scenarios.run(main, autostart: false, files: files, () => {
-    scenarios.write_file(name, bytes)
-    ran = run_command("a.tree a.csv")
-    if bytes.utf8() is none {
-      line = bytes[..at].count(byte => byte == '\n') + 1
-      expect ran.stderr.starts_with("rehearse: {name}:{line}: ")
-    }
-
-    if ran.stderr == "" {
-      expect ran.exit_code == 0 and ran.stdout.starts_with("tick ")
-    } else {
-      expect ran.exit_code == 1 and ran.stdout == ""
-      expect (ran.stderr.split(':').get(2) else "").to_int() is not none
-    }
-  })
-}
-
-// Runs the command on a whole routine and its readings.
-fn rehearse(routine: Str, readings: Str, check: fn(CommandResult), options: Str = "") {
-  scenarios.run(main, autostart: false, files: [("a.tree", routine), ("a.csv", readings)], () => {
-    check(run_command("a.tree a.csv {options}"))
-  })
-}
-
-test "a misplaced colon is a mistake, and the message has the right form" with scenarios {
-  (right, wrong, message) = each(
-    (
-      "sequence remember: auto",
-      "sequence: remember",
-      "17: `remember` goes before the colon: write `sequence remember`",
-    ),
-    (
-      "parallel: both",
-      "parallel: any: both",
-      "18: `any` goes before the colon: write `parallel any: both`",
-    ),
-  )
-  rehearse(shoot_and_leave.replace(right, wrong), "tick,bumper\n1,0\n3,1\n5,0\n12,\n", ran => {
-    expect ran == CommandResult { exit_code: 1, stderr: "rehearse: a.tree:{message}\n" }
-  })
-}
-
-test "a tick that's over a million above the one before is a mistake at its row" with scenarios {
-  files = [("a.tree", shoot_and_leave), ("a.csv", "tick,bumper\n1,0\n3,1\n5,0\n1000006,\n")]
-  scenarios.run(main, autostart: false, files: files.map(x => (x.0, x.1.bytes)), () => {
-    expect run_command("a.tree a.csv --changes") == CommandResult {
-      exit_code: 1,
-      stderr: "rehearse: a.csv:5: a tick can be at most 1,000,000 above the one before, but "
-        + "1000006 comes after 5\n",
-    }
-  })
-}
-
-test "empty rows above the header are skipped" with scenarios {
-  routine = """
-    mechanism arm
-    sensor angle
-    action hold
-      needs arm
-      run arm = 0.4
-      until angle >= 80
-    tree
-      repeat
-        do hold
-    """
-  readings = ",\n \n\n , ,\ntick,angle\n1,70\n,\n3,85\n"
-  chart = """
-    tick  arm            running
-       1  0.4 hold       repeat@8 > hold
-            * hold starts: the routine begins
-       2  0.4 hold       repeat@8 > hold
-       3  0 hold (stop)  repeat@8
-            * hold is done: `angle >= 80` is true (angle = 85)
-
-    The readings end at tick 3, with the routine still running.
-
-    """
-  rehearse(routine, readings, ran => { expect ran == CommandResult { stdout: chart } })
-}
-
-test "a label that ends as a line's name does is a mistake" with scenarios {
-  routine = """
-    mechanism drive
-    action go
-      needs drive
-      takes 1
-    tree
-      sequence: go@8
-        do go
-        do go
-    """
-  rehearse(routine, "tick\n1\n6\n", ran => {
-    expect ran == CommandResult {
-      exit_code: 1,
-      stderr: "rehearse: a.tree:6: a label can't end in `@8`, since the chart names lines that way\n",
-    }
-  })
+  expect rehearse(blocks[1], blocks[3]) == printed(blocks[5])
 }
