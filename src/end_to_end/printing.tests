@@ -55,6 +55,85 @@ test "the tick column fits its title and the readings' last tick, however early 
   expect lines[4].starts_with("{"{first + 2}".pad_start(title.size)}  -")
 }
 
+test "an action that times out fails, and one whose `takes` ties with that is done" {
+  routine = """
+    mechanism arm
+    sensor angle
+    action raise
+      needs arm
+      run arm = 0.8
+      stop arm = 0.1
+      until angle >= 80
+      timeout 3 ticks
+    action lower
+      needs arm
+      run arm = -0.4
+      timeout 2 ticks
+      takes 2 ticks
+    tree
+      fallback: top
+        do raise
+        do lower
+    """
+  expect rehearse(routine, "tick,angle\n1,10\n3,45\n7,\n") == printed("""
+    tick  arm               running
+       1  0.8 raise         top > raise
+            * raise starts: the routine begins
+       2  0.8 raise         top > raise
+       3  0.8 raise         top > raise
+       4  0.1 raise (stop)  top > lower (waiting)
+            * raise fails: it timed out after 3 ticks
+            * lower is chosen: raise has failed
+            * lower waits: raise is using arm for its stop step
+       5  -0.4 lower        top > lower
+            * lower starts: it now has arm
+       6  -0.4 lower        top > lower
+       7  0 lower (stop)    -
+            * lower is done: it ran its 2 ticks
+
+    The routine succeeded at tick 7.
+
+    """)
+}
+
+test "a choice that lasts only for another's stop step is called off" {
+  routine = """
+    mechanism drive
+    switch aimed
+    action turn
+      needs drive
+      run drive = 0.3
+      takes 2
+    action cruise
+      needs drive
+      run drive = 1
+    tree
+      sequence: go
+        fallback: ready
+          if aimed
+          do turn
+        do cruise
+    """
+  readings = "tick,aimed\n1,1\n3,0\n4,1\n5,\n"
+  expect rehearse(routine, readings) == printed("""
+    tick  drive            running
+       1  1 cruise         go > cruise
+            * cruise starts: the routine begins; `aimed` is true
+       2  1 cruise         go > cruise
+       3  0 cruise (stop)  go > ready > turn (waiting)
+            * cruise is interrupted: `aimed` is false, so go goes back to ready
+            * turn is chosen: `aimed` is false
+            * turn waits: cruise is using drive for its stop step
+       4  1 cruise         go > cruise
+            * turn is called off: `aimed` is true, so ready succeeds
+            * cruise starts: `aimed` is true
+       5  1 cruise         go > cruise
+
+    The readings end at tick 5, with the routine still running: cruise.
+
+    """)
+}
+
 test "an action that ended without starting names that reading when it's next chosen" {
   routine = """
     mechanism arm

@@ -20,6 +20,34 @@ test "a mistake in either file is reported with its line, and nothing is rehears
   expect swapped.stderr.starts_with("rehearse: a.csv:1: expected `mechanism`")
 }
 
+test "in an action, a repeated line is reported before a mistake within an earlier line" {
+  routine = """
+    sensor range
+    action cruise
+      until rnage < 30
+      takes 5
+      takes 6
+    tree
+      do cruise
+    """
+  expect rehearse(routine, "tick,range\n1,80\n")
+    == refused("a.tree:5: `cruise` already has such a line, at line 4")
+}
+
+test "in a signal, a mistake within a line is reported before a later line that's repeated" {
+  routine = """
+    sensor range
+    signal blocked
+      on rnage < 30
+      off range > 35
+      off range > 40
+    tree
+      if blocked
+    """
+  expect rehearse(routine, "tick,range\n1,80\n")
+    == refused("a.tree:3: there's no sensor named `rnage` (the routine declares range, blocked)")
+}
+
 test "a misplaced colon is a mistake, and the message has the right form" {
   (right, wrong, message) = each(
     (

@@ -174,6 +174,49 @@ test "a kept branch still has its conditions rechecked" {
     """)
 }
 
+test "a kept branch has the failure that came on the tick of the interruption" {
+  routine = """
+    switch bumper
+    action pause
+    action shoot
+      takes 2
+    action search
+      timeout 2
+    action leave
+      takes 3
+    tree
+      fallback: top
+        sequence: guard
+          if bumper
+          do pause
+        sequence remember: auto
+          parallel: both
+            parallel any: either
+              do shoot
+              do search
+            do leave
+    """
+  readings = "tick,bumper\n1,0\n3,1\n5,0\n8,\n"
+  expect rehearse(routine, readings, "--timeline") == printed("""
+    tick                        1
+    fallback: top               #######+
+      sequence: guard           xx##xxxx
+        if bumper               xx++xxxx
+        do pause                ..##!...
+      sequence remember: auto   ##..###+
+        parallel: both          ##..###+
+          parallel any: either  ##..++++
+            do shoot            ##+.++++
+            do search           ##x.xxxx
+          do leave              ##!.###+
+
+    # running   ~ waiting   ! interrupted   + true or done   x false or failed   . not reached
+
+    The routine succeeded at tick 8.
+
+    """)
+}
+
 test "a step whose last action is done on the tick of the interruption is passed" {
   routine = """
     mechanism drive, turret, shooter
@@ -293,6 +336,105 @@ test "a step whose guard failed as it was left is done again, and then passed" {
             * shoot is done: it ran its 1 tick
 
     The routine succeeded at tick 8.
+
+    """)
+}
+
+test "a fallback that would have succeeded is passed, though the branch that it was on wouldn't" {
+  routine = """
+    mechanism gun
+    switch bumper, clear, close
+    action pause
+    action aim
+      needs gun
+      run gun = 0.2
+      takes 2
+    action shoot
+      needs gun
+      run gun = 1
+      takes 1
+    tree
+      fallback: top
+        sequence: guard
+          if bumper
+          do pause
+        sequence remember: score
+          fallback: ready
+            sequence: sight
+              if clear
+              do aim
+            if close
+          do shoot
+    """
+  readings = "tick,bumper,clear,close\n1,0,1,0\n3,1,0,1\n4,0,,0\n5,,,\n"
+  expect rehearse(routine, readings) == printed("""
+    tick  gun             running
+       1  0.2 aim         top > score > ready > sight > aim
+            * aim starts: the routine begins; `bumper` is false; `clear` is true
+       2  0.2 aim         top > score > ready > sight > aim
+       3  0 aim (stop)    top > guard > pause
+            * aim is done: it ran its 2 ticks
+            * pause starts: `bumper` is true
+       4  1 shoot         top > score > shoot
+            * pause is interrupted: `bumper` is false, so guard fails
+            * shoot starts: `bumper` is false; score resumes at step 2
+       5  0 shoot (stop)  -
+            * shoot is done: it ran its 1 tick
+
+    The routine succeeded at tick 5.
+
+    """)
+}
+
+test "a remembering sequence that failed starts over once an earlier condition has failed" {
+  routine = """
+    mechanism arm, drive
+    switch loaded, jammed
+    action lift
+      needs arm
+      run arm = 1
+      takes 1
+    action drop
+      needs arm
+      run arm = -1
+      fail if jammed
+    action park
+      needs drive
+      run drive = 0.5
+    tree
+      fallback: top
+        sequence remember: score
+          if loaded
+          do lift
+          do drop
+        do park
+    """
+  readings = "tick,loaded,jammed\n1,1,0\n4,,1\n6,0,0\n7,1,\n9,,\n"
+  expect rehearse(routine, readings, "--changes") == printed("""
+    tick  arm            drive          running
+       1  1 lift         -              top > score > lift
+            * lift starts: the routine begins; `loaded` is true
+       2  0 lift (stop)  -              top > score > drop (waiting)
+            * lift is done: it ran its 1 tick
+            * drop is chosen: lift is done
+            * drop waits: lift is using arm for its stop step
+       3  -1 drop        -              top > score > drop
+            * drop starts: it now has arm
+       4  0 drop (stop)  0.5 park       top > park
+            * drop fails: `jammed` is true
+            * park starts: drop has failed
+       5  -              0.5 park       top > park
+       7  1 lift         0 park (stop)  top > score > lift
+            * park is interrupted: `loaded` is true, so score takes priority
+            * lift starts: `loaded` is true
+       8  0 lift (stop)  -              top > score > drop (waiting)
+            * lift is done: it ran its 1 tick
+            * drop is chosen: lift is done
+            * drop waits: lift is using arm for its stop step
+       9  -1 drop        -              top > score > drop
+            * drop starts: it now has arm
+
+    The readings end at tick 9, with the routine still running: drop.
 
     """)
 }

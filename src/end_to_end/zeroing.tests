@@ -272,6 +272,50 @@ test "a signal reads the recording, whatever has been zeroed" {
     """)
 }
 
+// The first note spans two lines, and is still one cell.
+test "a zero moves the goal of another action that's running" {
+  routine = """
+    sensor encoder
+    signal far
+      on encoder >= 600
+    action leg
+      zero encoder
+      until encoder >= 150
+    action watch
+      zero encoder
+      takes 1
+    action look
+      until far
+    tree
+      parallel: both
+        do leg
+        sequence: later
+          do look
+          do watch
+    """
+  readings =
+    "note,tick,encoder\r\n\"start, at\r\nthe wall\",1,500\r\n,3,610\r\n,5,700\r\n,7,760\r\n"
+  expect rehearse(routine, readings, "--changes") == printed("""
+    tick  running
+       1  both > [leg | later > look]
+            * leg starts: the routine begins
+            * leg zeroes encoder: the recording has 500
+            * look starts: the routine begins
+       3  both > [leg | later > watch]
+            * far turns on: `encoder >= 600` is true (encoder = 610)
+            * look is done: `far` is true
+            * watch starts: look is done
+            * watch zeroes encoder: the recording has 610
+       4  both > leg
+            * watch is done: it ran its 1 tick
+       7  -
+            * leg is done: `encoder >= 150` is true (encoder = 150)
+
+    The routine succeeded at tick 7.
+
+    """)
+}
+
 test "--timeline has no row or mark for a zero" {
   routine = """
     mechanism drive
