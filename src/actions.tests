@@ -67,6 +67,7 @@ test "mistakes in an action" {
   expect mistake_in("takes 1\ntakes 2") == "2: `go` already has such a line, at line 1"
   expect mistake_in("takes 1\n  until there") == "2: nothing can be indented under `takes 1`"
   expect mistake_in("fail stuck") == "1: expected `if`, but found `stuck`"
+  expect mistake_in("fail if there\nfail stuck") == "2: expected `if`, but found `stuck`"
   expect mistake_in("wait 3").starts_with("1: expected `needs`, `run`")
   count = each("0", "-1", "1.5", "2 seconds", "99999999999999999999")
   expect mistake_in("takes {count}")

@@ -63,6 +63,7 @@ test "mistakes in a signal" {
   expect mistake_in("on x\nuntil y")
     == "3: expected `on`, `off` or `starts on`, but found `until y`"
   expect mistake_in("on x\nstarts off") == "3: expected `on`, but found `off`"
+  expect mistake_in("starts on\nstarts off") == "3: `s` already has such a line, at line 2"
   expect mistake_in("on x\nstarts on x") == "3: expected the end of the line, but found `x`"
   expect mistake_in("on x\n off y") == "3: nothing can be indented under `on x`"
   expect mistake_in("on") == "2: expected a sensor or a number, but found the end of the line"

@@ -49,6 +49,39 @@ test "an action on an earlier line takes a mechanism from one that's already run
     """)
 }
 
+test "an action that never gets to start still interrupts a lower one, each time that it might" {
+  routine = """
+    mechanism drive, arm
+    action nudge
+      needs drive
+      takes 3
+    action climb
+      needs drive, arm
+    action lift
+      needs arm
+      takes 4
+    tree
+      parallel: all
+        repeat: again
+          do nudge
+        do climb
+        do lift
+    """
+  expect rehearse(routine, "tick\n1\n9\n", "--timeline") == printed("""
+    tick             1
+    parallel: all    #########
+      repeat: again  #########
+        do nudge     ###+###+#
+      do climb       ~~~~~~~~~
+      do lift        ###!###!#
+
+    # running   ~ waiting   ! interrupted   + true or done   x false or failed   . not reached
+
+    The readings end at tick 9, with the routine still running: nudge, lift.
+
+    """)
+}
+
 test "a search that timed out isn't done later" {
   routine = """
     mechanism drive
@@ -185,6 +218,42 @@ test "a remembering sequence that a timer cut short doesn't fail later, and shoo
             * leave starts: repeat@17 starts over; score resumes at step 2
 
     The readings end at tick 9, with the routine still running: timer, leave.
+
+    """)
+}
+
+test "a remembering sequence that had failed starts over once it's cut short" {
+  routine = """
+    switch stop, clear
+    action shoot
+      takes 1
+    action leave
+    action rest
+    tree
+      sequence: top
+        parallel any: either
+          if stop
+          sequence remember: score
+            do shoot
+            if clear
+            do leave
+        do rest
+    """
+  readings = "tick,stop,clear\n1,0,0\n2,1,\n3,,1\n4,0,\n6,,\n"
+  expect rehearse(routine, readings, "--timeline") == printed("""
+    tick                          1
+    sequence: top                 ######
+      parallel any: either        #++###
+        if stop                   x++xxx
+        sequence remember: score  #x.###
+          do shoot                #+.#+.
+          if clear                .x..+.
+          do leave                ....##
+      do rest                     .##!..
+
+    # running   ~ waiting   ! interrupted   + true or done   x false or failed   . not reached
+
+    The readings end at tick 6, with the routine still running: leave.
 
     """)
 }
