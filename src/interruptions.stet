@@ -174,8 +174,37 @@ spec fn is_in_remembering_sequence(routine: Routine, id: NodeId) -> Bool {
       or is_in_remembering_sequence(routine, parent))
 }
 
+// Returns the places of the remembering sequences that the tick doesn't reach, given all that's
+// kept.
+pub fn Interruption.places(self, kept: Map<NodeId, Kept>) -> Map<NodeId, Place> {
+  claim every id: NodeId {
+    if @statuses.has(id) {
+      not result.has(id)
+    } else {
+      @keeps_place(id, result.get(id), kept.has(id))
+    }
+  }
+
+  var places = Map<NodeId, Place>()
+  for id, _ in @memory.places {
+    invariant every other: NodeId {
+      if @statuses.has(other) or _rest.has(other) {
+        not places.has(other)
+      } else {
+        @keeps_place(other, places.get(other), kept.has(other))
+      }
+    }
+
+    if not @statuses.has(id) and @place_after(id, kept.has(id)) is some(place) {
+      places[id] = place
+    }
+  }
+
+  places
+}
+
 // Returns the place that a remembering sequence has after a tick that doesn't reach it.
-pub fn Interruption.place_after(self, id: NodeId, is_kept: Bool) -> Place? {
+fn Interruption.place_after(self, id: NodeId, is_kept: Bool) -> Place? {
   claim @keeps_place(id, result, is_kept)
 
   place = try @memory.places.get(id)

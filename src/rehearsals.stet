@@ -274,11 +274,7 @@ pub fn Rehearsal.tick(edit self, number: Int, recorded: [F64]) -> Tick {
       }
   }
 
-  var next = walk.memory_after(statuses, endings)
-  for job in @arbiter.running {
-    next.ticks_run[job.node] = (@memory.ticks_run.get(job.node) else 0) + 1
-  }
-
+  next = walk.memory_after(statuses, endings, @arbiter.running)
   @zeros.update(@routine, steps, recorded)
   waits = arbiter.waits(wanted, steps)
   memory = replace(edit @memory, next)

@@ -3,6 +3,7 @@
 part proofs/walks
 
 import ./actions { Ending }
+import ./arbiter { Job }
 import ./interruptions { Interruption, Kept }
 import ./routines { NodeId, Routine }
 
@@ -350,13 +351,16 @@ pub spec fn Walk.is_success(self, endings: Endings, id: NodeId) -> Bool {
   endings.get(id) is some(:reached_goal | :took_its_ticks) or @would_succeed(id)
 }
 
-// Returns the statuses, places and kept work that this walk leaves for the next tick.
-pub fn Walk.memory_after(self, statuses: Statuses, endings: Endings) -> Memory {
+// Returns all that this tick leaves for the next. `running` has the jobs that ran on it.
+pub fn Walk.memory_after(self, statuses: Statuses, endings: Endings, running: [Job]) -> Memory {
   proved require every id, _ in statuses {
     has_way_in(@routine, statuses, id) and @follows_rule(statuses, id)
   }
 
-  claim result.ticks_run.is_empty()
+  claim every id: NodeId {
+    result.ticks_run.has(id) == any job in running { job.node == id }
+  }
+
   claim every id: NodeId {
     if not statuses.has(id) {
       Interruption.new(self, statuses, endings)
@@ -371,66 +375,64 @@ pub fn Walk.memory_after(self, statuses: Statuses, endings: Endings) -> Memory {
   claim every id, _ in statuses { stores_place(@routine, statuses, id, result.place_of(id)) }
 
   interruption = Interruption.new(self, statuses, endings)
-  var next = Memory { kept: interruption.kept() }
-  for id, _ in @memory.places {
-    invariant next.ticks_run.is_empty()
-    invariant every other: NodeId {
-      if statuses.has(other) or _rest.has(other) {
-        not next.places.has(other)
-      } else {
-        interruption.keeps_place(other, next.places.get(other), next.kept.has(other))
-      }
-    }
-
-    if not statuses.has(id) and interruption.place_after(id, next.kept.has(id)) is some(after) {
-      next.places[id] = after
-    }
+  kept = interruption.kept()
+  var next = Memory {
+    statuses: @without_restarts(statuses),
+    ticks_run: @ticks_run_after(running),
+    places: interruption.places(kept),
+    kept,
   }
 
-  prove every id, status in statuses {
-    if @routine.nodes[id].kind is :remembering_sequence {
-      ends_by_one_step(statuses, @routine.nodes[id].children, status, :succeeded)
-    }
-  }
-
-  for id, status in statuses {
-    invariant next.ticks_run.is_empty()
-    invariant every other: NodeId {
-      if not statuses.has(other) {
-        interruption.keeps_place(other, next.places.get(other), next.kept.has(other))
-      }
-    }
-
-    invariant every other, _ in statuses {
-      if next.place_of(other) is not none {
-        stores_place(@routine, statuses, other, next.place_of(other))
-      }
-    }
-
-    invariant every other, _ in statuses {
-      every step in @routine.nodes[other].children {
-        if @routine.nodes[other].kind is :remembering_sequence
-            and statuses.get(step) == :running
-            and not _rest.has(step) {
-          next.place_of(other) is not none
-        }
-      }
-    }
-
-    node = @routine.nodes[id]
-    starts_over = status != :running
-      and node.parent is some(parent)
-      and (@routine.nodes[parent].kind is :repeat or not next.statuses.has(parent))
-    if starts_over { continue }
-    next.statuses[id] = status
-    if status == :succeeded {
-      if node.kind is :remembering_sequence { next.places[id] = :complete }
-    } else if node.parent is some(parent) and @routine.nodes[parent].kind is :remembering_sequence {
-      // A sequence is running, or has failed, at the one step that hasn't succeeded.
-      place = @routine.nodes[parent].children.find(id) else panic("a parent lists its children")
-      next.places[parent] = if status == :running { :at(place) } else { :failed_at(place) }
-    }
-  }
-
+  proof @sequences_follow_their_steps(statuses, next.statuses)
+  next.store_reached_places(@routine)
   next
+}
+
+// Leaves out the statuses of each branch that has ended under a `repeat`, so that it starts over.
+fn Walk.without_restarts(self, statuses: Statuses) -> Statuses {
+  claim @carries_on(statuses, result)
+
+  var carried = Statuses()
+  for id, status in statuses {
+    starts_over = status != :running
+      and @routine.nodes[id].parent is some(parent)
+      and (@routine.nodes[parent].kind is :repeat or not carried.has(parent))
+    if not starts_over { carried[id] = status }
+  }
+
+  carried
+}
+
+// Counts one more tick for each of these jobs. Any other action counts from 0 when it next starts.
+fn Walk.ticks_run_after(self, running: [Job]) -> Map<NodeId, Int> {
+  var ticks_run = Map<NodeId, Int>()
+  for job in running {
+    ticks_run[job.node] = (@memory.ticks_run.get(job.node) else 0) + 1
+  }
+
+  ticks_run
+}
+
+// Stores the place of each remembering sequence that has a status.
+fn Memory.store_reached_places(edit self, routine: Routine) {
+  proved require follow_their_steps(routine, @statuses)
+  proved require every id, _ in @statuses { id < routine.nodes.size and not @places.has(id) }
+  claim identical(self, Memory { ..old self, places: @places })
+  claim every id, _ in @statuses { stores_place(routine, @statuses, id, @place_of(id)) }
+  claim every id: NodeId {
+    @statuses.has(id) or @places.get(id) == (old @places).get(id)
+  }
+
+  for id, status in @statuses {
+    invariant @has_places_so_far(routine, old @places, pending: _rest)
+
+    node = routine.nodes[id]
+    if status == :succeeded {
+      if node.kind is :remembering_sequence { @places[id] = :complete }
+    } else if node.parent is some(parent) and routine.nodes[parent].kind is :remembering_sequence {
+      // A sequence is running, or has failed, at the one step that hasn't succeeded.
+      place = routine.nodes[parent].children.find(id) else panic("a parent lists its children")
+      @places[parent] = if status == :running { :at(place) } else { :failed_at(place) }
+    }
+  }
 }

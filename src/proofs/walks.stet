@@ -127,3 +127,60 @@ proof fn Walk.rule_carries_over(self, visit: Visit, statuses: Statuses) {
   require @lists_children(statuses, visit.node, visit.children)
   claim @follows_rule(statuses, visit.node)
 }
+
+// Whether `carried` has some of the statuses: all that are running, and others with their parents.
+spec fn Walk.carries_on(self, statuses: Statuses, carried: Statuses) -> Bool {
+  (every id, status in statuses {
+    if status == :running { carried.has(id) }
+  })
+    and every id, status in carried {
+      statuses.get(id) == status
+        and if status != :running and @routine.nodes.get(id) is some(node) {
+          if node.parent is some(parent) { carried.has(parent) }
+        }
+    }
+}
+
+// Whether each remembering sequence has the status of any step that hasn't succeeded, and is
+// running only if a step is.
+spec fn follow_their_steps(routine: Routine, statuses: Statuses) -> Bool {
+  every id, node in routine.nodes {
+    if node.kind is :remembering_sequence {
+      (statuses.get(id) != :running or any step in node.children { statuses.get(step) == :running })
+        and every step in node.children {
+          if statuses.get(step) is some(own) and own != :succeeded { statuses.get(id) == own }
+        }
+    }
+  }
+}
+
+proof fn Walk.sequences_follow_their_steps(self, statuses: Statuses, carried: Statuses) {
+  require @carries_on(statuses, carried)
+  require every id, _ in statuses {
+    has_way_in(@routine, statuses, id) and @follows_rule(statuses, id)
+  }
+
+  claim follow_their_steps(@routine, carried)
+}
+
+// Whether each line with a status has its right place, unless its running step is still pending,
+// and each other line has the place that it had before.
+spec fn Memory.has_places_so_far(
+  self,
+  routine: Routine,
+  before: Map<NodeId, Place>,
+  pending: SpecMap<NodeId, Status>,
+) -> Bool {
+  every id: NodeId {
+    if not @statuses.has(id) {
+      @places.get(id) == before.get(id)
+    } else {
+      stores_place(routine, @statuses, id, @place_of(id))
+        or (@place_of(id) is none
+          and routine.nodes.get(id) is some(node)
+          and every step in node.children {
+            if @statuses.get(step) == :running { pending.has(step) }
+          })
+    }
+  }
+}
