@@ -113,6 +113,9 @@ fn steps_of(jobs: [Job], phase: Phase) -> List<Step> { jobs.map(job => Step { jo
 
 // Says what's in the way of each wanted job that a tick's steps don't run.
 pub fn waits(wanted: [Job], steps: [Step]) -> List<Wait> {
+  // On most ticks they all run, and there's no need to grant the mechanisms again.
+  if steps.count(step => step.phase != :stop) == wanted.size { return [] }
+
   granted = grant(wanted)
   var found = List<Wait>()
   for job in wanted {

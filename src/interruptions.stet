@@ -174,18 +174,17 @@ spec fn is_in_remembering_sequence(routine: Routine, id: NodeId) -> Bool {
       or is_in_remembering_sequence(routine, parent))
 }
 
-// Returns the places of the remembering sequences that the tick doesn't reach, given all that's
-// kept.
-pub fn Interruption.places(self, kept: Map<NodeId, Kept>) -> Map<NodeId, Place> {
+// Stores the places of the remembering sequences that the tick doesn't reach.
+pub fn Interruption.keep_places(self, kept: Map<NodeId, Kept>, edit places: Map<NodeId, Place>) {
+  proved require places.is_empty()
   claim every id: NodeId {
     if @statuses.has(id) {
-      not result.has(id)
+      not places.has(id)
     } else {
-      @keeps_place(id, result.get(id), kept.has(id))
+      @keeps_place(id, places.get(id), kept.has(id))
     }
   }
 
-  var places = Map<NodeId, Place>()
   for id, _ in @memory.places {
     invariant every other: NodeId {
       if @statuses.has(other) or _rest.has(other) {
@@ -199,8 +198,6 @@ pub fn Interruption.places(self, kept: Map<NodeId, Kept>) -> Map<NodeId, Place> 
       places[id] = place
     }
   }
-
-  places
 }
 
 // Returns the place that a remembering sequence has after a tick that doesn't reach it.

@@ -1,4 +1,6 @@
 // Runs a routine tick by tick: the walk says which actions are wanted, and the arbiter which run.
+part proofs/rehearsals
+
 import ./arbiter { Arbiter, Job, Phase, Step, Wait }
 import ./interruptions { Interruption }
 import ./routines { NodeId, Routine }
@@ -195,25 +197,56 @@ pub fn Rehearsal.tick(edit self, number: Int, recorded: [F64]) -> Tick {
 
   readings = @zeros.readings(recorded)
   walk = Walk { routine: @routine, memory: @memory, readings }
+  statuses = walk.statuses()
+  endings = endings_of(walk, statuses, @arbiter.running)
+
+  wanted = wanted_jobs(@routine, statuses)
+  proof exclusion_is_competition(@routine, wanted, wanted)
+  proof exclusion_is_competition(@routine, wanted, @arbiter.running)
+  steps = @arbiter.tick(wanted)
+
+  next = walk.memory_after(statuses, endings, @arbiter.running)
+  @zeros.update(@routine, steps, recorded)
+  waits = arbiter.waits(wanted, steps)
+  memory = replace(edit @memory, next)
+  Tick { number, recorded, readings, memory, statuses, endings, steps, waits }
+}
+
+// Returns how each action that ends by itself on this tick does so.
+fn endings_of(walk: Walk, statuses: Statuses, running: [Job]) -> Endings {
+  claim every id, _ in result {
+    statuses.has(id) or any job in running { job.node == id }
+  }
 
   // A running action may end by itself on the tick that the tree leaves it. It isn't interrupted.
   var endings = Endings()
-  for job in @arbiter.running {
+  for job in running {
     if walk.ending(job.node) is some(ending) { endings[job.node] = ending }
   }
 
-  statuses = walk.statuses()
+  // One that's reached may end without starting.
+  for id, status in statuses {
+    if status == :running or walk.routine.nodes[id].kind is not :action(_) { continue }
+    if walk.ending(id) is some(ending) { endings[id] = ending }
+  }
+
+  endings
+}
+
+// Returns a job for each action that the tree calls for, highest priority first.
+fn wanted_jobs(routine: Routine, statuses: Statuses) -> List<Job> {
+  proved require routines.rise(statuses.keys())
+    and every id, _ in statuses { id < routine.nodes.size }
+  claim are_wanted(routine, statuses, result)
+  claim every id, status in statuses {
+    if status == :running and routine.nodes[id].kind is :action(_) {
+      any job in result { job.node == id }
+    }
+  }
+
   var wanted = List<Job>()
   for id, status in statuses {
-    invariant every job in wanted { is_job_of(@routine, job) }
-    invariant every job in wanted {
-      statuses.get(job.node) == :running and not _rest.has(job.node)
-    }
-
-    invariant every i in 0..wanted.size {
-      every j in 0..i { wanted[j].node < wanted[i].node }
-    }
-
+    invariant are_wanted(routine, statuses, wanted)
     invariant every job in wanted {
       every other, _ in statuses {
         if _rest.has(other) { job.node < other }
@@ -221,64 +254,17 @@ pub fn Rehearsal.tick(edit self, number: Int, recorded: [F64]) -> Tick {
     }
 
     invariant every other, own in statuses {
-      if own == :running and @routine.nodes[other].kind is :action(_) and not _rest.has(other) {
+      if own == :running and routine.nodes[other].kind is :action(_) and not _rest.has(other) {
         any job in wanted { job.node == other }
       }
     }
 
-    invariant every other, _ in endings { statuses.has(other) or @is_running(other) }
-
-    if @routine.nodes[id].kind is not :action(_) { continue }
-    if status == :running {
-      wanted.push(job_at(@routine, id))
-    } else if walk.ending(id) is some(ending) {
-      endings[id] = ending
+    if status == :running and routine.nodes[id].kind is :action(_) {
+      wanted.push(job_at(routine, id))
     }
   }
 
-  steps = @arbiter.tick(wanted)
-
-  // What the arbiter knows of clashing jobs is true of their actions too.
-  prove every job in wanted {
-    every other in wanted {
-      if other.node != job.node and other.excludes(job) { compete(@routine, job.node, other.node) }
-    }
-  }
-
-  prove every job in wanted {
-    every other in (old @arbiter).running {
-      if other.node != job.node and other.excludes(job) { compete(@routine, job.node, other.node) }
-    }
-  }
-
-  // A job that's ahead of another is on an earlier line.
-  prove every at, job in wanted {
-    every higher in wanted[..at] {
-      higher.node < job.node and statuses.get(higher.node) == :running
-    }
-  }
-
-  prove every job in (old @arbiter).running {
-    @arbiter.running.has(job) or steps.has(Step { job, phase: :stop })
-  }
-
-  prove every job in wanted {
-    @is_running(job.node)
-      or (any other in wanted {
-        other.node != job.node and compete(@routine, job.node, other.node)
-      })
-      or any step in steps {
-        step.phase == :stop
-          and step.job.node != job.node
-          and compete(@routine, job.node, step.job.node)
-      }
-  }
-
-  next = walk.memory_after(statuses, endings, @arbiter.running)
-  @zeros.update(@routine, steps, recorded)
-  waits = arbiter.waits(wanted, steps)
-  memory = replace(edit @memory, next)
-  Tick { number, recorded, readings, memory, statuses, endings, steps, waits }
+  wanted
 }
 
 fn job_at(routine: Routine, node: NodeId) -> Job {

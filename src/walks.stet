@@ -281,6 +281,7 @@ pub fn Walk.statuses(self) -> Statuses {
   }
 
   var statuses = Statuses()
+  statuses.reserve(@memory.statuses.size)
   @record(@visit(routines.root), edit statuses)
   statuses
 }
@@ -375,42 +376,34 @@ pub fn Walk.memory_after(self, statuses: Statuses, endings: Endings, running: [J
   claim every id, _ in statuses { stores_place(@routine, statuses, id, result.place_of(id)) }
 
   interruption = Interruption.new(self, statuses, endings)
-  kept = interruption.kept()
-  var next = Memory {
-    statuses: @without_restarts(statuses),
-    ticks_run: @ticks_run_after(running),
-    places: interruption.places(kept),
-    kept,
-  }
-
+  var next = Memory { kept: interruption.kept() }
+  interruption.keep_places(next.kept, edit next.places)
+  @carry_statuses(statuses, edit next.statuses)
   proof @sequences_follow_their_steps(statuses, next.statuses)
   next.store_reached_places(@routine)
+  @count_ticks_run(running, edit next.ticks_run)
   next
 }
 
-// Leaves out the statuses of each branch that has ended under a `repeat`, so that it starts over.
-fn Walk.without_restarts(self, statuses: Statuses) -> Statuses {
-  claim @carries_on(statuses, result)
+// Carries each status over, but for those of a branch that has ended and that `repeat` starts over.
+fn Walk.carry_statuses(self, statuses: Statuses, edit carried: Statuses) {
+  proved require carried.is_empty()
+  claim @carries_on(statuses, carried)
 
-  var carried = Statuses()
+  carried.reserve(statuses.size)
   for id, status in statuses {
     starts_over = status != :running
       and @routine.nodes[id].parent is some(parent)
       and (@routine.nodes[parent].kind is :repeat or not carried.has(parent))
     if not starts_over { carried[id] = status }
   }
-
-  carried
 }
 
 // Counts one more tick for each of these jobs. Any other action counts from 0 when it next starts.
-fn Walk.ticks_run_after(self, running: [Job]) -> Map<NodeId, Int> {
-  var ticks_run = Map<NodeId, Int>()
+fn Walk.count_ticks_run(self, running: [Job], edit ticks_run: Map<NodeId, Int>) {
   for job in running {
     ticks_run[job.node] = (@memory.ticks_run.get(job.node) else 0) + 1
   }
-
-  ticks_run
 }
 
 // Stores the place of each remembering sequence that has a status.
