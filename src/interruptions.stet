@@ -24,7 +24,7 @@ spec fn Interruption.is_done(self, id: NodeId) -> Bool {
 }
 
 // Whether a line is an action that's done, or a branch whose work the lines under it complete.
-spec fn Interruption.has_cause_to_finish(self, id: NodeId) -> Bool {
+spec fn Interruption.has_no_work_left(self, id: NodeId) -> Bool {
   @is_done(id)
     or (@routine.nodes.get(id) is some(node) and match node.kind {
       :sequence | :remembering_sequence =>
@@ -53,7 +53,7 @@ pub fn Interruption.new(walk: Walk, statuses: Statuses, endings: Endings) -> Int
     if result.is_done(id) and not statuses.has(id) { result.finished.has(id) }
   }
 
-  claim every id in result.worked_through { result.has_cause_to_finish(id) }
+  claim every id in result.worked_through { result.has_no_work_left(id) }
   claim every id in result.finished {
     result.worked_through.has(id) and walk.is_success(endings, id)
   }
@@ -79,12 +79,12 @@ pub fn Interruption.new(walk: Walk, statuses: Statuses, endings: Endings) -> Int
 
 // Counts a line as worked through, and each branch above it that then has no later line to go to.
 fn Interruption.work_through(edit self, id: NodeId) {
-  proved require @has_cause_to_finish(id)
-  proved require every other in @worked_through { @has_cause_to_finish(other) }
+  proved require @has_no_work_left(id)
+  proved require every other in @worked_through { @has_no_work_left(other) }
   claim identical(self, Interruption { ..old self, worked_through: @worked_through })
   claim (@statuses.has(id) or @worked_through.has(id))
     and every other in old @worked_through { @worked_through.has(other) }
-  claim every other in @worked_through { @has_cause_to_finish(other) }
+  claim every other in @worked_through { @has_no_work_left(other) }
 
   if @statuses.has(id) or @worked_through.has(id) { return }
   @worked_through.add(id)

@@ -4,13 +4,14 @@ import ./actions { Ending }
 import ./arbiter { Job, Wait }
 import ./rehearsals { Tick }
 import ./routines { NodeId, Routine }
+import ./walks { Endings }
 
 // It keeps what it said of the last tick, so that it doesn't say the same on each tick of a wait.
 pub type Narrator {
   routine: read Routine,
   signals_on: List<Bool>,
   waits: List<Wait> = [],
-  skips: Map<NodeId, Ending> = Map(),  // the actions that ended without starting
+  unstarted: Endings = Map(),  // the actions that ended without starting
 }
 
 pub fn Narrator.new(routine: Routine) -> Narrator {
@@ -41,47 +42,47 @@ pub fn Narrator.explain(edit self, tick: Tick) -> List<Text> {
     }
   }
 
-  var skips = tick.endings
-  skips.retain((id, _) => not tick.memory.ticks_run.has(id))
-  for id, ending in skips {
-    if @skips.get(id) != ending { lines.push(scene.skip(id, ending)) }
+  var unstarted = tick.endings
+  unstarted.retain((id, _) => not tick.memory.ticks_run.has(id))
+  for id, ending in unstarted {
+    if @unstarted.get(id) != ending { lines.push(scene.end_without_starting(id, ending)) }
   }
 
   for step in tick.steps {
     if step.phase != :start { continue }
     id = step.job.node
-    lines.push(scene.start(step.job, @skips.get(id)))
+    lines.push(scene.start(step.job, @unstarted.get(id)))
     lines.append(@routine.action_at(id).zeroes.map(sensor => scene.zeroing(id, sensor)))
   }
 
   for wait in tick.waits {
     id = wait.job.node
     if not scene.was_running(id) {
-      lines.push("{scene.name(id)} is chosen: {scene.why_chosen(id, @skips.get(id))}")
+      lines.push("{scene.name(id)} is chosen: {scene.why_chosen(id, @unstarted.get(id))}")
     }
 
     if not @waits.has(wait) { lines.push("{scene.name(id)} waits: {scene.obstacle(wait)}") }
   }
 
   @waits = tick.waits
-  @skips = skips
+  @unstarted = unstarted
   lines
 }
 
-fn Narrator.signal_changes(edit self, readings: [F64]) -> List<Text> {
+fn Narrator.signal_changes(edit self, recorded: [F64]) -> List<Text> {
   // Each signal whose value isn't the last tick's has its sentence.
   claim identical(@routine, old @routine) and every at, signal in @routine.signals.declared {
-    is_on = @routine.signals.is_on(at, readings)
+    is_on = @routine.signals.is_on(at, recorded)
     @signals_on[at] == is_on
       and (is_on == (old @signals_on)[at]
-        or result.has(signal.explain(is_on, @routine.sensors, readings)))
+        or result.has(signal.explain(is_on, @routine.sensors, recorded)))
   }
 
   var lines = List<Text>()
   for at, signal in @routine.signals.declared {
-    is_on = @routine.signals.is_on(at, readings)
+    is_on = @routine.signals.is_on(at, recorded)
     if is_on != @signals_on[at] {
-      lines.push(signal.explain(is_on, @routine.sensors, readings))
+      lines.push(signal.explain(is_on, @routine.sensors, recorded))
     }
 
     @signals_on[at] = is_on
@@ -110,16 +111,16 @@ fn Scene.stop(self, id: NodeId) -> Text {
   "{@name(id)} is interrupted: {reason}"
 }
 
-fn Scene.skip(self, id: NodeId, ending: Ending) -> Text {
+fn Scene.end_without_starting(self, id: NodeId, ending: Ending) -> Text {
   event = if ending.is_success { "is done" } else { "fails" }
   "{@name(id)} {event} without starting: {@explain_ending(id, ending)}"
 }
 
-fn Scene.start(self, job: Job, last_skip: Ending?) -> Text {
+fn Scene.start(self, job: Job, held_back_by: Ending?) -> Text {
   reason = if @was_running(job.node) {
     "it now has {@mechanisms(job.needs)}"
   } else {
-    @why_chosen(job.node, last_skip)
+    @why_chosen(job.node, held_back_by)
   }
 
   "{@name(job.node)} starts: {reason}"
@@ -179,11 +180,10 @@ fn Scene.why_left(self, id: NodeId) -> Text {
 }
 
 // Says what has changed on the way from the root to an action that wasn't wanted on the last tick.
-// If it ended without starting on that tick, the last cause is the condition that no longer ends
-// it.
-fn Scene.why_chosen(self, id: NodeId, last_skip: Ending?) -> Text {
+// If an ending held it back on that tick, the last cause is the condition that no longer ends it.
+fn Scene.why_chosen(self, id: NodeId, held_back_by: Ending?) -> Text {
   var causes = @causes_above(id)
-  if last_skip is some(ending) { causes.push(@explain_ending(id, ending)) }
+  if held_back_by is some(ending) { causes.push(@explain_ending(id, ending)) }
   causes.join("; ")
 }
 

@@ -32,15 +32,15 @@ fn Signal.after(self, state: State, readings: [F64]) -> State {
   State { is_on: state.is_on, counted: state.counted + 1 }
 }
 
-// Says why the signal has turned on, or off, on a tick with these readings.
-pub fn Signal.explain(self, is_on: Bool, sensors: [Sensor], readings: [F64]) -> Text {
-  if is_on { return "{@name} turns on: {@on.explain(sensors, readings)}" }
-  if @off is some(off) { return "{@name} turns off: {off.explain(sensors, readings)}" }
-  "{@name} turns off: {@on.condition.explain(sensors, readings)}"
+// Says why the signal has turned on, or off, on a tick with these recorded values.
+pub fn Signal.explain(self, is_on: Bool, sensors: [Sensor], recorded: [F64]) -> Text {
+  if is_on { return "{@name} turns on: {@on.explain(sensors, recorded)}" }
+  if @off is some(off) { return "{@name} turns off: {off.explain(sensors, recorded)}" }
+  "{@name} turns off: {@on.condition.explain(sensors, recorded)}"
 }
 
-fn Trigger.explain(self, sensors: [Sensor], readings: [F64]) -> Text {
-  verdict = @condition.explain(sensors, readings)
+fn Trigger.explain(self, sensors: [Sensor], recorded: [F64]) -> Text {
+  verdict = @condition.explain(sensors, recorded)
   if @ticks == 1 {
     verdict
   } else {
@@ -100,8 +100,8 @@ fn dependencies(declared: [Signal], first: Size) -> List<(Int, Int)> {
   edges
 }
 
-// Whether the signal at this position in `declared` is on, by a tick's readings.
-pub fn Signals.is_on(self, at: Size, readings: [F64]) -> Bool { readings[@first + at] != 0.0 }
+// Whether the signal at this position in `declared` is on, by what `Tracker.tick` returned.
+pub fn Signals.is_on(self, at: Size, recorded: [F64]) -> Bool { recorded[@first + at] != 0.0 }
 
 fn Signal.inputs(self) -> List<Size> {
   if @off is some(off) {
@@ -144,7 +144,7 @@ pub fn Tracker.new(signals: Signals) -> Tracker {
   Tracker { signals, states: signals.declared.map(signal => State { is_on: signal.starts_on }) }
 }
 
-// Returns the next tick's readings: those that were recorded, and then each signal's new value.
+// Returns the next `Tick.recorded`: the sensors' recorded values, and then each signal's new value.
 pub fn Tracker.tick(edit self, recorded: [F64]) -> List<F64> {
   require recorded.size == @signals.first
   claim identical(@signals, old @signals)

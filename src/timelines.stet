@@ -38,7 +38,7 @@ pub fn Timeline.add(edit self, tick: Tick) -> Text {
   @ticks.push(tick.number)
   count = @signals.declared.size
   for at in 0..count {
-    @rows[at].add(if @signals.is_on(at, tick.readings) { "+" } else { "x" })
+    @rows[at].add(if @signals.is_on(at, tick.recorded) { "+" } else { "x" })
   }
 
   for id, edit row in @rows[count..] { row.add(mark(tick, id)) }

@@ -153,19 +153,23 @@ fn status_of(is_success: Bool) -> Status {
 // A finished action keeps its result for as long as each walk reaches it. That's what lets a
 // sequence recheck its earlier conditions without doing its earlier actions again.
 fn Walk.action_status(self, id: NodeId) -> Status {
-  if @kept_result(id) is some(status) { return status }
+  if @earlier_result(id) is some(status) { return status }
   ending = @ending(id) else return :running
   status_of(ending.is_success)
 }
 
-fn Walk.kept_result(self, id: NodeId) -> Status? {
+// Returns the result that a line had on the last tick, or else has as kept work.
+fn Walk.earlier_result(self, id: NodeId) -> Status? {
   status = @memory.statuses.get(id) else return @memory.kept.get(id)?.status
   if status == :running { none } else { status }
 }
 
+// Claims check this against `Memory.had_ended`, so keep the two apart.
+fn Walk.ended_earlier(self, id: NodeId) -> Bool { @earlier_result(id) is not none }
+
 // Returns how an action ends on this very tick, if it does.
 pub fn Walk.ending(self, id: NodeId) -> Ending? {
-  if @kept_result(id) is not none { return none }
+  if @ended_earlier(id) { return none }
   @routine.action_at(id).ending(@memory.ticks_run.get(id) else 0, @readings)
 }
 
@@ -241,9 +245,9 @@ fn Walk.recheck_ended_branches(self, id: NodeId) -> List<Visit> {
   }
 
   var children = List<Visit>()
-  if @kept_result(id) is none { return children }
+  if not @ended_earlier(id) { return children }
   for branch in @routine.nodes[id].children {
-    if @kept_result(branch) is not none { children.push(@visit(branch)) }
+    if @ended_earlier(branch) { children.push(@visit(branch)) }
   }
 
   children
