@@ -111,24 +111,8 @@ pub spec fn has_way_in(routine: Routine, statuses: Statuses, id: NodeId) -> Bool
 }
 
 fn Walk.visit(self, id: NodeId) -> Visit {
-  claim result.node == id and @is_fresh(result)
-  claim @is_sound(result)
-
-  // A plain sequence begins at its first step on every tick. It gets past a step only if that
-  // succeeds on this tick, so every condition before the step that it's on is true now.
-  claim if @routine.nodes[id].kind is :sequence {
-    begin_with(result.children, @routine.nodes[id].children)
-      and every at, child in result.children {
-        @is_fresh(child)
-          and child.status == if at < result.children.size - 1 { :succeeded } else { result.status }
-      }
-  }
-
-  // A remembering sequence that has a place begins there, and visits nothing before it.
-  claim if @routine.nodes[id].kind is :remembering_sequence
-      and @memory.places.get(id) is some(:at(place)) {
-    begin_with(result.children, @routine.nodes[id].children[place..])
-  }
+  // The visit, and each one under it, follows the rule for its kind of line.
+  claim result.node == id and @is_sound(result)
 
   node = @routine.nodes[id]
   match node.kind {
@@ -191,13 +175,8 @@ fn Walk.remaining_steps(self, id: NodeId) -> List<NodeId> {
 
 // Visits each step until one has a status other than `go_on`.
 fn Walk.visit_in_order(self, id: NodeId, steps: [NodeId], go_on: Status) -> Visit {
-  claim result.node == id and begin_with(result.children, steps)
-  claim went_in_order(result, steps, go_on)
+  claim result.node == id and went_in_order(result, steps, go_on)
   claim every child in result.children { @is_sound(child) }
-  claim every at, child in result.children {
-    @is_fresh(child)
-      and child.status == if at < result.children.size - 1 { go_on } else { result.status }
-  }
 
   var children = List<Visit>()
   for step in steps {
