@@ -1,7 +1,11 @@
-// A small robot for tests, so that each only has to give a tree and the switches that are on.
+// A small robot for tests, so that each only has to give a tree and the switches that are on, and
+// the ways that tests rehearse a routine without running the command.
+import ./charts { Chart }
 import ./rehearsals { Rehearsal, Tick }
 import ./routines { Routine }
+import ./scripts
 import ./signals { Tracker }
+import ./timelines { Timeline }
 
 const robot: Str = """
   mechanism drive, arm
@@ -48,4 +52,20 @@ pub fn ticks_of(routine: Routine, script: Str) -> List<Tick> {
   }
 
   ticks
+}
+
+// What the chart has for each tick, and the timeline's last page.
+pub data Printout { entries: List<Text>, page: Text }
+
+pub fn printout_of(text: Str, readings: Str, only_changes: Bool = false) -> Printout {
+  routine = routines.parse(text)
+  script = scripts.parse(readings, routine.recorded_sensors())
+  var chart = Chart.new(routine, script.last_tick(), only_changes), timeline = Timeline.new(routine)
+  var entries = List<Text>()
+  _ = rehearsals.run(routine, script, tick => {
+    entries.push(chart.add(tick))
+    _ = timeline.add(tick)
+  })
+
+  Printout { entries, page: timeline.take_page() }
 }

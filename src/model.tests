@@ -16,7 +16,7 @@ pub data Deed {
   zeroes: List<Text> = [],
 }
 
-pub data Robot { mechanisms: List<Text>, deeds: List<Deed> }
+pub data Robot { mechanisms: List<Text>, deeds: List<Deed>, has_gauges: Bool = false }
 
 pub const switches: List<Text> = ["x", "y", "z"]
 
@@ -54,8 +54,15 @@ pub fn build_robot(edit rng: random.Rng) -> Robot {
   robot
 }
 
-pub fn Robot.declarations(self) -> Text {
-  var text = "mechanism {@mechanisms.join(", ")}\nswitch {switches.join(", ")}\n"
+// Returns the condition that's true while x, y or z is on.
+fn Robot.condition(self, switch: Str) -> Text {
+  if @has_gauges and Gauge.from_name(switch) is some(gauge) { gauge.comparison } else { switch }
+}
+
+// Returns a whole routine, with the tree's top on line 2. `inputs` has the lines that declare x, y
+// and z.
+pub fn Robot.routine_text(self, tree: [Text], inputs: Str = "switch x, y, z\n") -> Text {
+  var text = "tree\n {tree.join("\n ")}\nmechanism {@mechanisms.join(", ")}\n{inputs}"
   for deed in @deeds {
     text.add("action {deed.name}\n")
     if not deed.needs.is_empty() {
@@ -65,8 +72,8 @@ pub fn Robot.declarations(self) -> Text {
     }
 
     if not deed.zeroes.is_empty() { text.add(" zero {deed.zeroes.join(", ")}\n") }
-    if deed.fail_if is some(switch) { text.add(" fail if {switch}\n") }
-    if deed.until is some(switch) { text.add(" until {switch}\n") }
+    if deed.fail_if is some(switch) { text.add(" fail if {@condition(switch)}\n") }
+    if deed.until is some(switch) { text.add(" until {@condition(switch)}\n") }
     if deed.takes is some(ticks) { text.add(" takes {ticks}\n") }
     if deed.timeout is some(ticks) { text.add(" timeout {ticks}\n") }
   }
@@ -188,7 +195,7 @@ fn grow_branch(
 
   lines.push(
     " ".repeat(depth) + match role {
-      :check(switch, wanted) => if wanted { "if {switch}" } else { "if not {switch}" }
+      :check(switch, wanted) => "{if wanted { "if" } else { "if not" }} {robot.condition(switch)}"
       :deed(deed) => "do {deed.name}"
       :branch(branch) => "{branch.text}"
     }

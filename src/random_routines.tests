@@ -30,7 +30,7 @@ pub fn trial_of(seed: u64, shape: Shape = :any_shape) -> Trial {
     switches.push(on)
   }
 
-  routine = routines.parse("tree\n {lines.join("\n ")}\n{robot.declarations()}")
+  routine = routines.parse(robot.routine_text(lines))
   ticks = fixtures.ticks_of(routine, switches.join(" "))
   switches.truncate(ticks.size)
   frames = switches.map(word => plain.tick(word))

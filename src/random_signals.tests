@@ -1,12 +1,9 @@
 // Compares random signals with a plain version, which looks back over the whole run and keeps no
 // counts. It's written from README.md's words and shares nothing with the program.
 import random
-import ./charts { Chart }
-import ./model
-import ./rehearsals
+import ./fixtures { Printout, printout_of }
+import ./model { Shape }
 import ./routines
-import ./scripts
-import ./timelines { Timeline }
 
 const last_tick = 45
 
@@ -99,7 +96,7 @@ data Trial {
   recording: Text,
 }
 
-fn trial_of(seed: u64) -> Trial {
+fn trial_with_signals(seed: u64, shape: Shape) -> Trial {
   var rng = random.new(seed), history = History(), readings = "tick,p,q,r\n"
   var cells: List<Bool> = [false, false, false]
   for tick in 0..=last_tick {
@@ -129,43 +126,29 @@ fn trial_of(seed: u64) -> Trial {
   }
 
   robot = model.build_robot(edit rng)
-  _ = model.grow(robot, model.Shape.all[rng.below(2)], edit rng, edit lines)
-  with_switches = "tree\n {lines.join("\n ")}\n{robot.declarations()}"
-  with_signals = with_switches.replace("switch x, y, z\n", "{declarations}switch p, q, r\n")
+  _ = model.grow(robot, shape, edit rng, edit lines)
+  with_switches = robot.routine_text(lines)
+  with_signals = robot.routine_text(lines, inputs: "{declarations}switch p, q, r\n")
   Trial { rules, history, with_signals, readings, with_switches, recording }
-}
-
-// Returns what the chart has for each tick, and the timeline's page.
-fn rehearse(text: Str, readings: Str) -> (List<Text>, Text) {
-  routine = routines.parse(text)
-  var chart = Chart.new(routine, last_tick, only_changes: false), timeline = Timeline.new(routine)
-  var entries = List<Text>()
-  _ = rehearsals.run(routine, scripts.parse(readings, routine.recorded_sensors()), tick => {
-    entries.push(chart.add(tick))
-    _ = timeline.add(tick)
-  })
-
-  (entries, timeline.take_page())
 }
 
 test "the chart is that of switches with the signals' values, and a line for each change" (
   seed: u64,
 ) {
-  trial = trial_of(seed)
-  (recorded, _) = rehearse(trial.with_switches, trial.recording)
+  trial = trial_with_signals(seed, each(Shape.all))
   var expected = List<Text>()
-  for tick, entry in recorded {
+  for tick, entry in printout_of(trial.with_switches, trial.recording).entries {
     (row, some(reasons)) = entry.cut('\n') else panic("a row ends its line")
     changes = trial.rules.filter_map(rule => "        {try rule.sentence(trial.history, tick)}\n")
     expected.push("{row}\n{changes.join("")}{reasons}")
   }
 
-  expect rehearse(trial.with_signals, trial.readings).0 == expected
+  expect printout_of(trial.with_signals, trial.readings).entries == expected
 }
 
 test "each mark of a signal's row is the plain version's" (seed: u64) {
-  trial = trial_of(seed)
-  (entries, page) = rehearse(trial.with_signals, trial.readings)
+  trial = trial_with_signals(seed, each(Shape.all))
+  Printout { entries, page } = printout_of(trial.with_signals, trial.readings)
   for at, rule in trial.rules {
     marks = values_of(trial.history, rule.name)[..entries.size]
       .map(is_on => if is_on { "+" } else { "x" })

@@ -1,12 +1,8 @@
 // Compares random actions that zero sensors with the plain model. Its numbers are whole
 // ten-millionths, so it shares no arithmetic with the program.
 import random
-import ./charts { Chart }
+import ./fixtures { printout_of }
 import ./model { Frame, Gauge, Shape }
-import ./rehearsals
-import ./routines
-import ./scripts
-import ./timelines { Timeline }
 
 const last_tick = 45
 
@@ -31,8 +27,9 @@ data Moment { recorded: Values, readings: Values, frame: Frame }
 data Trial { routine: Text, recording: Text, moments: List<Moment> }
 
 // x and y are sensors that actions may zero, and z is a signal that reads x.
-fn trial_of(seed: u64, shape: Shape) -> Trial {
+fn trial_with_zeros(seed: u64, shape: Shape) -> Trial {
   var rng = random.new(seed), lines = List<Text>(), robot = model.build_robot(edit rng)
+  robot.has_gauges = true
   for edit deed in robot.deeds {
     for gauge in Gauge.all {
       if rng.below(2) == 0 { deed.zeroes.push(gauge.name) }
@@ -43,16 +40,7 @@ fn trial_of(seed: u64, shape: Shape) -> Trial {
   }
 
   var plain = model.grow(robot, shape, edit rng, edit lines)
-  var routine = "tree\n {lines.join("\n ")}\n{robot.declarations()}".replace(
-    "switch x, y, z\n",
-    "signal z\n on x > 0.3\n",
-  )
-  for gauge in Gauge.all {
-    for word in ["if", "not", "until"] {
-      routine = routine.replace("{word} {gauge.name}\n", "{word} {gauge.comparison}\n")
-    }
-  }
-
+  routine = robot.routine_text(lines, inputs: "sensor x, y\nsignal z\n on x > 0.3\n")
   var recorded = Values(), zeros = Values(), recording = "tick,x,y\n", moments = List<Moment>()
   for tick in 0..=last_tick {
     var readings = Values(), on = "-"
@@ -75,26 +63,18 @@ fn trial_of(seed: u64, shape: Shape) -> Trial {
     if frame.status != "running" { break }
   }
 
-  Trial { routine: "{routine}sensor x, y\n", recording, moments }
+  Trial { routine, recording, moments }
 }
 
-// Returns the chart's sentences on each tick, and the timeline's page.
-fn Trial.rehearse(self) -> (List<List<Text>>, Text) {
-  routine = routines.parse(@routine)
-  var chart = Chart.new(routine, last_tick, only_changes: true), timeline = Timeline.new(routine)
-  var sentences = List<List<Text>>()
-  _ = rehearsals.run(routine, scripts.parse(@recording, routine.recorded_sensors()), tick => {
-    entry = chart.add(tick)
-    sentences.push(entry.lines().filter_map(line => "{try line.trim().strip_prefix("* ")}"))
-    _ = timeline.add(tick)
-  })
-
-  (sentences, timeline.take_page())
+// Returns the chart's sentences on each tick. `--changes` mustn't lose any.
+fn Trial.sentences(self) -> List<List<Text>> {
+  printout_of(@routine, @recording, only_changes: true).entries
+    .map(entry => entry.lines().filter_map(line => "{try line.trim().strip_prefix("* ")}"))
 }
 
 test "with zeros, each mark of the timeline is the plain model's" (seed: u64) {
-  trial = trial_of(seed, each(Shape.all))
-  (_, page) = trial.rehearse()
+  trial = trial_with_zeros(seed, each(Shape.all))
+  page = printout_of(trial.routine, trial.recording).page
   rows = page.trim_end().lines()
   expect rows[1].cut_last(' ').1
     == trial.moments
@@ -106,8 +86,8 @@ test "with zeros, each mark of the timeline is the plain model's" (seed: u64) {
 }
 
 test "each zero is told right under its action's start, and no other is" (seed: u64) {
-  trial = trial_of(seed, each(Shape.all))
-  for tick, sentences in trial.rehearse().0 {
+  trial = trial_with_zeros(seed, each(Shape.all))
+  for tick, sentences in trial.sentences() {
     moment = trial.moments[tick]
     var count = 0
     for act in moment.frame.acts {
@@ -141,8 +121,8 @@ fn Trial.reading_in(self, tick: Size, sentence: Str, is_last_cause: Bool, name: 
 }
 
 test "each reason shows the value that its condition read" (seed: u64) {
-  trial = trial_of(seed, each(Shape.all))
-  for tick, sentences in trial.rehearse().0 {
+  trial = trial_with_zeros(seed, each(Shape.all))
+  for tick, sentences in trial.sentences() {
     for sentence in sentences {
       causes = sentence.split_text("; ").list()
       for at, cause in causes {
