@@ -1,8 +1,7 @@
 // Actions: the mechanisms that each needs, what it commands, and when it ends by itself.
+import ./clauses { Ticks }
 import ./conditions { Condition, Sensor }
 import ./source { Block, Words }
-
-pub type Ticks = Int where it >= 1
 
 // What an action commands one of its mechanisms on each tick that it runs, and in its stop step.
 // A mechanism is its position among the routine's mechanisms.
@@ -64,27 +63,26 @@ fn Action.ending_by(self, ticks_run: Int, readings: [F64]) -> Ending? {
   none
 }
 
-type Clause = needs | run | stop | zero | until | takes | fail_if | timeout
+table Clause | keyword: Str {
+  needs      | "needs"
+  run        | "run"
+  stop       | "stop"
+  zero       | "zero"
+  until      | "until"
+  takes      | "takes"
+  fail_if    | "fail"
+  timeout    | "timeout"
+}
 
 // Reads the lines under `action NAME`, which may come in any order.
 pub fn parse(name: Str, lines: [Block], mechanisms: [Text], sensors: [Sensor]) -> Action {
   claim if succeeds { are_distinct(result.motors) }
 
-  var clauses = Map<Clause, Words>()
-  for line in lines {
-    line.expect_no_children()
-    var words = line.words()
-    clause = eat_clause(edit words)
-    if clauses.get(clause) is some(earlier) {
-      fail line.mistake("`{name}` already has such a line, at line {earlier.line}")
-    }
-
-    clauses[clause] = words
-  }
-
+  // Every clause is found before any is read, since `run` and `stop` depend on `needs`.
+  found = clauses.find_all(name, lines, eat_clause, see: (_, _) => {})
   var action = Action { name }
-  if clauses.get(:needs) is some(words) { action.motors = parse_needs(words, mechanisms) }
-  for clause, words in clauses {
+  if found.get(:needs) is some(words) { action.motors = parse_needs(words, mechanisms) }
+  for clause, words in found {
     match clause {
       :needs => {}
       :run =>
@@ -94,8 +92,8 @@ pub fn parse(name: Str, lines: [Block], mechanisms: [Text], sensors: [Sensor]) -
       :zero => action.zeroes = parse_zeroes(words, sensors)
       :until => action.until = conditions.parse(words, sensors)
       :fail_if => action.fail_if = conditions.parse(words, sensors)
-      :takes => action.takes = parse_ticks(words)
-      :timeout => action.timeout = parse_ticks(words)
+      :takes => action.takes = clauses.parse_ticks(words)
+      :timeout => action.timeout = clauses.parse_ticks(words)
     }
   }
 
@@ -103,16 +101,10 @@ pub fn parse(name: Str, lines: [Block], mechanisms: [Text], sensors: [Sensor]) -
 }
 
 fn eat_clause(edit words: Words) -> Clause {
-  if words.eat_keyword("fail") {
-    if not words.eat_keyword("if") { fail words.expected("`if`") }
-    return :fail_if
-  }
-
-  for clause in Clause.all {
-    if clause != :fail_if and words.eat_keyword(clause.name) { return clause }
-  }
-
-  fail words.expected("`needs`, `run`, `stop`, `zero`, `until`, `takes`, `fail if` or `timeout`")
+  choices = "`needs`, `run`, `stop`, `zero`, `until`, `takes`, `fail if` or `timeout`"
+  clause = clauses.eat_one_of(edit words, Clause.all, known => known.keyword, choices)
+  if clause == :fail_if and not words.eat_keyword("if") { fail words.expected("`if`") }
+  clause
 }
 
 fn parse_needs(take words: Words, mechanisms: [Text]) -> List<Motor> {
@@ -171,11 +163,4 @@ fn parse_commands(
 
 fn named_twice(words: Words, name: Str) -> source.Mistake {
   words.mistake("`{name}` is named twice")
-}
-
-// Reads `5 ticks`, `1 tick` or just `5`.
-pub fn parse_ticks(words: Words) -> Ticks {
-  count = (words.rest().strip_suffix("ticks") else words.rest().trim_suffix("tick")).trim_end()
-  if count.to_int() is some(number) and Ticks.of(number) is some(ticks) { return ticks }
-  fail words.expected("a whole number of ticks, from 1 up")
 }

@@ -2,7 +2,7 @@
 part proofs/signals
 
 import graph
-import ./actions { Ticks }
+import ./clauses { Ticks }
 import ./conditions { Condition, Sensor }
 import ./source { Block, Mistake, Words }
 
@@ -204,47 +204,37 @@ type Clause = on | off | starts
 
 // Reads the lines under `signal NAME`, which may come in any order.
 pub fn parse(name: Str, block: Block, sensors: [Sensor]) -> Signal {
-  var seen = Map<Clause, Int>(), on: Trigger? = none, off: Trigger? = none
-  for line in block.children {
-    line.expect_no_children()
-    var words = line.words()
-    clause = eat_clause(edit words)
-    if seen.get(clause) is some(earlier) {
-      fail line.mistake("`{name}` already has such a line, at line {earlier}")
-    }
-
-    seen[clause] = line.line
+  var on: Trigger? = none, off: Trigger? = none
+  found = clauses.find_all(name, block.children, eat_clause, (clause, words) => {
     match clause {
       :on => on = parse_trigger(words, sensors)
       :off => off = parse_trigger(words, sensors)
-      :starts => {
-        if not words.eat_keyword("on") { fail words.expected("`on`") }
-        words.expect_end()
-      }
+      :starts => expect_on(words)
     }
-  }
+  })
 
   Signal {
     name,
     line: block.line,
     on: on else fail block.mistake("`{name}` needs an `on` line indented under it"),
     off,
-    starts_on: seen.has(:starts),
+    starts_on: found.has(:starts),
   }
 }
 
 fn eat_clause(edit words: Words) -> Clause {
-  for clause in Clause.all {
-    if words.eat_keyword(clause.name) { return clause }
-  }
+  clauses.eat_one_of(edit words, Clause.all, known => known.name, "`on`, `off` or `starts on`")
+}
 
-  fail words.expected("`on`, `off` or `starts on`")
+fn expect_on(take words: Words) {
+  if not words.eat_keyword("on") { fail words.expected("`on`") }
+  words.expect_end()
 }
 
 fn parse_trigger(take words: Words, sensors: [Sensor]) -> Trigger {
   condition = conditions.eat(edit words, sensors)
   if words.eat_keyword("for") {
-    return Trigger { condition, ticks: actions.parse_ticks(words) }
+    return Trigger { condition, ticks: clauses.parse_ticks(words) }
   }
 
   if not words.rest().is_empty() {
