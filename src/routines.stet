@@ -245,23 +245,40 @@ fn Routine.parse_node(self, take words: Words) -> (Kind, Text) {
   }
 
   (kind, keyword) = eat_branch(edit words)
+  label = parse_label(words, kind, keyword)
+  (kind, if label.is_empty() { "{keyword}@{words.line}" } else { label })
+}
+
+// Reads what follows a branch's keywords. It's empty if the branch has no label.
+fn parse_label(take words: Words, kind: Kind, keyword: Str) -> Text {
   if not words.eat_symbol(":") and not words.rest().is_empty() {
     fail words.expected("the end of the line, or `:` and a label")
   }
 
   label = words.rest()
-  word = label.cut(':').0
-  if (kind is :sequence and word == "remember") or (kind is :parallel_all and word == "any") {
+  if misplaced_word(kind, label) is some(word) {
     fail words.mistake("`{word}` goes before the colon: write `{keyword} {label}`")
   }
 
-  if label.cut_last('@').1 is some(end)
-      and not end.is_empty()
-      and end.bytes.all(c => c.is_digit()) {
-    fail words.mistake("a label can't end in `@{end}`, since the chart names lines that way")
+  if line_suffix(label) is some(digits) {
+    fail words.mistake("a label can't end in `@{digits}`, since the chart names lines that way")
   }
 
-  (kind, if label.is_empty() { "{keyword}@{words.line}" } else { label })
+  label
+}
+
+// Returns the start of a label, if it would make another kind of branch were it before the colon.
+fn misplaced_word(kind: Kind, label: Str) -> Str? {
+  word = label.cut(':').0
+  is_misplaced =
+    (kind is :sequence and word == "remember") or (kind is :parallel_all and word == "any")
+  if is_misplaced { word } else { none }
+}
+
+// Returns the digits of a label that ends as `go@12` does.
+fn line_suffix(label: Str) -> Str? {
+  end = try label.cut_last('@').1
+  if not end.is_empty() and end.bytes.all(c => c.is_digit()) { end } else { none }
 }
 
 fn eat_branch(edit words: Words) -> (Kind, Text) {
