@@ -23,87 +23,55 @@
 14. No two branches or actions share a name in the chart.
 
 ## Other rules
-- A stop step counts as controlling its mechanisms. So a replacement that needs one of them starts
-  one tick after the stop step, and one that needs others starts in the same tick, after it.
-- An action that ends by itself runs its stop step too, so that no motor is left running.
-- Parallel branches may need the same mechanism. The branch that's written first gets it.
-- A plain sequence that rechecks its earlier conditions doesn't repeat its earlier actions.
-- A remembering sequence keeps its place until it succeeds or fails itself. So one that a parallel
-  cuts short, as a time limit does, resumes with its finished work, even in the next round of a
-  `repeat`.
-- An action's endings are checked at the start of a tick. So one that `takes 2` runs on two ticks,
-  and is done on the third, when its stop step runs.
-- If several endings hold at once, `fail if` wins, then `until`, then `takes`, then `timeout`.
-- An action whose `until` or `fail if` already holds ends without starting, and has no stop step.
-  Nor has one that was only waiting.
-- If an action ends without starting, and starts or is chosen on the very next tick, its reason ends
-  with the `until` or `fail if` that had ended it, with the values that it reads now. That holds
-  even if the earlier tick had no line for it.
-- Ticks spent waiting don't count toward `takes` or `timeout`. An interrupted action counts from 0
-  when it starts again.
-- If a parallel branch takes an action's mechanism, only that action starts over. The sequence that
-  it's in is still running, and doesn't repeat its earlier actions.
+These are the rules that neither SPEC.md nor README.md gives.
+
+### Actions
+- An action's endings are checked at the start of a tick, so one that `takes 2` runs on two ticks
+  and is done on the third, when its stop step runs. If several hold at once, `fail if` wins, then
+  `until`, then `takes`, then `timeout`.
+- An action whose `until` or `fail if` already holds ends without starting. Only an action that has
+  started has a stop step. So a choice that lasts only for the tick of another's stop step is called
+  off, and it takes a `sequence remember` to react to a reading that lasts one tick.
+- Ticks spent waiting don't count toward `takes` or `timeout`, and an interrupted action counts from
+  0 when it starts again. If a parallel branch took its mechanism, only that action starts over, and
+  not the sequence that it's in.
 - An action that's outranked for one mechanism holds none, so a lower one may use the others. One
   that waits only for a stop step does interrupt a lower one, each time, even if it never starts.
-- A choice that lasts only for the tick of another's stop step is called off, and never starts. To
-  react to a reading that lasts one tick, use `sequence remember`.
+
+### Remembering sequences
 - An action that ends on the tick that the tree leaves it is done or failed, and not interrupted. If
-  it's done, a branch above it is finished too if it then has no later line to do or check, and
-  would have succeeded had that tick reached it. Otherwise the branch was partway. Each branch is
-  judged by itself, so a fallback may be finished while the sequence inside it is partway. If a
-  whole step of a remembering sequence is finished, the sequence resumes at the next step.
-- If the tree leaves a remembering sequence at a parallel of either kind, each branch that has
-  succeeded is kept, as if the tree had never left it: on resuming, its conditions are rechecked and
-  its actions keep their results. The same goes for a running parallel that's directly a branch of
-  that one, at any depth, even if one of its actions fails on the tick of the interruption.
-- The rest of the step starts over: an interrupted action, a branch that failed, and a plain
-  sequence or fallback that was partway, with any parallel inside it. A remembering sequence in
-  there that was under way resumes, by these same rules.
-- Kept work outlasts any number of interruptions. It's forgotten once the sequence is past that
-  step, or has ended and is left or started over. So the next round of a `repeat` does it afresh.
-- A kept result adds no line to the chart, and isn't named in a reason, since it isn't new.
-- A remembering sequence that succeeded stays done for as long as each tick reaches it. One that
-  failed rechecks the step that failed, and its earlier steps that have no actions. While those
-  earlier steps succeed, it doesn't do its earlier actions again. Either forgets its place once it's
-  left or started over.
-- If one of those earlier steps fails, even for one tick, the failed sequence goes back to it. It
-  then does all the steps after it again, including actions that it had finished.
-- A remembering sequence whose last step finishes just as it's left hasn't succeeded yet. It
-  succeeds when it's next reached, without doing anything, even in the next round of a `repeat`. But
-  if that also finished a step of a remembering sequence around it, it's forgotten as that one moves
-  on.
-- A parallel rechecks the conditions in its finished branches. When it ends, it cuts short the
-  branches that are still running or were about to start, and those start nothing on that tick. A
-  branch that ends on the same tick isn't cut short.
-- While a parallel of either kind stays ended, even as kept work, it reaches only the branches that
-  had ended. If those no longer end it, or it starts over, it reaches all of them on that tick.
-- An ended branch that would run again, while its parallel stays ended, is cut short from then on.
-  That leaves it, so a remembering sequence there that had already failed starts over next time.
-- The same action on two `do` lines counts as two actions. Actions or labels with the same name are
-  shown with their lines, as in `go@12`.
-- A mechanism that nothing controls on a tick gets no command, shown as `-`.
-- The chart's tick column is as wide as the readings' last tick, or its title if that's wider.
-- When the readings run out, the actions that are running are listed, and aren't stopped.
-- A plain `sequence` whose label is just `remember`, or begins with `remember:`, is a mistake, and
-  so is a plain `parallel` with `any`. So is any label that ends in `@` and one or more digits.
-  Other labels are allowed, such as `any order`, `any : both` or `go@home`.
-- Names are ASCII letters, digits and `_`, and may be used above their declarations. A sensor can't
-  be named `tick`, `and`, `or` or `not`.
-- A signal's name follows a sensor's rules. One that it shares with a sensor, a switch or another
-  signal is a mistake at the later declaration. It may share one with an action or a mechanism.
-- A signal reads the recording, even after a `zero`, and its line in the chart shows the recorded
-  values. So after `zero encoder`, a signal with `on encoder >= 100` may be on while
-  `if encoder >= 100` is false.
-- Before the first tick, a signal has counted nothing. `starts on` isn't a change, so it gets no
-  line in the chart, but a change on the first tick does.
-- With no `off` line, a signal that `starts on` stays on for as long as its `on` condition is true,
-  even before that line's count is complete.
-- Signals' lines come before the actions', in the order of declaration, even where one uses a later
-  one. A count is worded as an action's is, as in `for 1,500 ticks in a row`.
-- A signal that depends on itself is a mistake at the `signal` line of the first declared that does.
-  One that only uses such a signal isn't blamed.
-- `for` can only end a signal's `on` or `off` line. After any other condition, or inside
-  parentheses, it's a mistake that says to use a `signal`. A sensor may still be named `for`.
+  it's done, a branch above it is *finished* if it then has no later line to do or check, and would
+  have succeeded had that tick reached it. Otherwise the branch is *partway*. Each branch is judged
+  by itself, so a fallback may be finished while the sequence inside it is partway.
+- A remembering sequence that's left while it's running, or cut short by a parallel, keeps its place
+  and its finished work through any number of interruptions, and into the next round of a `repeat`.
+  - If its step is finished, it resumes at the next. After its last step, it succeeds when it's next
+    reached, without doing anything, unless that also finished a step of a remembering sequence
+    around it. It's then forgotten as that one moves on.
+  - If its step is a parallel of either kind, it keeps each branch that has succeeded. So does a
+    running parallel that's directly a branch of that one, at any depth, even if one of its actions
+    fails on that tick. On resuming, a kept branch's conditions are rechecked, and its actions keep
+    their results, which get no line in the chart and aren't named in a reason.
+  - The rest of the step starts over: an interrupted action, a branch that failed, and a plain
+    sequence or fallback that was partway, with any parallel inside it. A remembering sequence in
+    there that was under way resumes by these same rules.
+  - Kept work is forgotten once the sequence is past that step, or has ended and forgets its place.
+    The next round of a `repeat` then does it afresh.
+- A remembering sequence that has ended forgets its place once it's left, cut short or started over.
+  Until then, one that succeeded stays done. One that failed rechecks the step that failed, and its
+  earlier steps that have no actions, but doesn't repeat its earlier actions. If one of those
+  earlier steps fails, even for one tick, it goes back there, and does all the later steps again.
+
+### Parallels
+- A parallel rechecks the conditions in the branches that have ended. When it ends, a branch that
+  was about to start is cut short too, and starts nothing, but one that ends on that tick isn't.
+- A parallel may stay ended as kept work. While it stays ended, an ended branch that would run again
+  is cut short from then on, so a remembering sequence there that had failed starts over next time.
+  On the very tick that nothing keeps the parallel ended, it reaches all its branches again.
+
+### Signals and zeros
+- Before the first tick, a signal has counted nothing. With no `off` line, one that `starts on`
+  stays on while its `on` condition is true, even before that line's count is complete.
 - An action that's waiting, or that was interrupted and hasn't started again, isn't running. So its
   own `until` and `fail if` read its `zero` sensors as 0, even where that ends it without starting.
   On the tick of its stop step, they read what the tree does.
@@ -111,13 +79,33 @@
   for another that's running. If several zero it on one tick, each gets its line in the chart.
 - A reading has about 15 significant digits, so a larger one's difference from its zero isn't exact
   to six places. A difference that's just halfway between two millionths may be rounded either way.
+
+### The chart
+- The same action on two `do` lines counts as two actions. Actions or labels with the same name are
+  shown with their lines, as in `go@12`.
+- If an action ends without starting, and starts or is chosen on the very next tick, its reason ends
+  with the `until` or `fail if` that had ended it, with the values that it reads now. That holds
+  even if the earlier tick had no line for it.
+- Signals' lines come before the actions', in the order of declaration. `starts on` gets no line,
+  but a change on the first tick does. A count is worded as in `for 1,500 ticks in a row`.
+- The tick column is as wide as the readings' last tick, or its title if that's wider.
+- When the readings run out, the actions that are running are listed, and aren't stopped.
+
+### The two files
+- Names are ASCII letters, digits and `_`, and may be used above their declarations. A sensor, a
+  switch or a signal can't be named `tick`, `and`, `or` or `not`. If two of those share a name, the
+  later is a mistake, but one may share its name with an action or a mechanism.
+- A signal that depends on itself is a mistake at the `signal` line of the first declared that does.
+  One that only uses such a signal isn't blamed.
+- `for` can only end a signal's `on` or `off` line. After any other condition, or inside
+  parentheses, it's a mistake that says to use a `signal`.
+- Lines and conditions may nest 500 levels deep, so that the stack can't overflow.
 - A switch's reading is true, false, 1 or 0, in any case. A tick is a whole number from 0 up. Every
   sensor needs a reading in the first row.
 - `tick` and each sensor have just one column, but ignored columns may share a name. A row needs a
-  cell for every column. One with only commas and spaces is skipped, above the header or below it,
-  but still counts toward a mistake's line number.
-- A quoted cell may span lines, as in any CSV file. Those lines are its text, and not rows.
-- Lines and conditions may nest 500 levels deep, so that the stack can't overflow.
-- Both files have to be UTF-8, even in comments and ignored columns. A line that isn't is a mistake.
-- Lines end with LF or CR LF. A lone CR between two lines is a mistake in either file.
-- Only the first mistake that's found is reported.
+  cell for every column, and a quoted cell may span lines. A row with only commas and spaces is
+  skipped, above the header or below it, but still counts toward a mistake's line number.
+- Both files have to be UTF-8, even in comments and ignored columns, with lines that end in LF or
+  CR LF. A line that isn't UTF-8 is a mistake, and so is a lone CR between two lines.
+- Only the first mistake that's found is reported, which may not be the earliest in the file. In an
+  action, a repeated line is found before a mistake within an earlier one, but in a signal it isn't.
