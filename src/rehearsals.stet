@@ -246,16 +246,9 @@ fn wanted_jobs(routine: Routine, statuses: Statuses) -> List<Job> {
 
   var wanted = List<Job>()
   for id, status in statuses {
-    invariant are_wanted(routine, statuses, wanted)
     invariant every job in wanted {
       every other, _ in statuses {
         if _rest.has(other) { job.node < other }
-      }
-    }
-
-    invariant every other, own in statuses {
-      if own == :running and routine.nodes[other].kind is :action(_) and not _rest.has(other) {
-        any job in wanted { job.node == other }
       }
     }
 

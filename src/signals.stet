@@ -81,12 +81,6 @@ fn dependencies(declared: [Signal], first: Size) -> List<(Int, Int)> {
 
   var edges = List<(Int, Int)>()
   for at, signal in declared {
-    invariant every done in 0..at {
-      every sensor: Size {
-        if sensor >= first and declared[done].reads(sensor) { edges.has((done, sensor - first)) }
-      }
-    }
-
     inputs = signal.inputs()
     for count, sensor in inputs {
       invariant every done in inputs[..count] {
