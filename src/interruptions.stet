@@ -59,6 +59,7 @@ pub fn Interruption.new(walk: Walk, statuses: Statuses, endings: Endings) -> Int
   }
 
   var interruption = Interruption { routine: walk.routine, memory: walk.memory, statuses, endings }
+  if endings.is_empty() { return interruption }
   for id, ending in endings {
     if ending.is_success { interruption.work_through(id) }
   }
@@ -112,6 +113,9 @@ fn Interruption.result(self, id: NodeId) -> Status? {
 
 // Returns all that's kept after this tick, including what earlier interruptions kept.
 pub fn Interruption.kept(self) -> Map<NodeId, Kept> {
+  // This runs on every tick, and usually has nothing to look at.
+  if @memory.kept.is_empty() and @memory.places.is_empty() { return Map() }
+
   var kept = @memory.kept.filter((_, work) => not @statuses.has(work.sequence))
   for id, place in @memory.places {
     if place is :at(at)
